@@ -2,6 +2,7 @@
 import /src/fit/points { Exact, Outcome, Point, Weight }
 
 internal table Problem | message: LogLine {
+  too_long             | "it's longer than 64 KiB"
   not_utf8             | "it isn't UTF-8"
   not_three_fields     | "it isn't a score, an outcome and a weight"
   bad_score            | "the score isn't a finite number"
