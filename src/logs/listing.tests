@@ -1,0 +1,49 @@
+import file_details
+import system { FakeDisk }
+
+fn disk_with(paths: [Str]) -> FakeDisk {
+  var disk = FakeDisk.new()
+  for path in paths { disk.files["logs/{path}"] = [] }
+  disk
+}
+
+with Fs, Disk, FileInfo, FileControl = disk_with([
+  "top.csv",
+  "eu/1.csv",
+  "eu/1.csv.1",
+  "eu/.2.csv",
+  "eu/old.csv/3.log",
+  "europe/4.csv",
+  ".staging/5.csv",
+])
+
+fn find(paths: [Text]) -> Found {
+  Tree { top: "logs", suffixes: [".csv", ".log"] }.find_logs(paths)
+}
+
+test "rotated files, hidden ones and links aren't logs" {
+  file_details.make_symlink("top.csv", "logs/latest.csv")
+  file_details.make_symlink("eu", "logs/linked")
+  expect find([""]).logs == Set.of(["top.csv", "eu/1.csv", "eu/old.csv/3.log", "europe/4.csv"])
+  expect find(["latest.csv", "linked", "linked/1.csv", "eu/1.csv.1", ".staging/5.csv"]) == Found {}
+}
+
+test "a path may name a file, a folder or nothing" {
+  expect find(["eu", "top.csv", "gone", "top.csv/below"])
+    == Found { logs: Set.of(["top.csv", "eu/1.csv", "eu/old.csv/3.log"]) }
+}
+
+test "a folder that can't be listed is reported, and the rest is found" {
+  file_details.chmod("logs/eu", 0)
+  found = find(each([""], ["eu", "europe", "top.csv"]))
+  expect found.logs == Set.of(["top.csv", "europe/4.csv"])
+  expect found.failures == Map.of_pairs([("eu", FsError.denied)])
+}
+
+test "a missing tree is reported" {
+  io.remove_tree("logs")
+  expect find(["eu"]) == Found { failures: Map.of_pairs([("", FsError.missing)]) }
+}
+
+expect is_within("eu/1.csv", "eu") and is_within("eu", "eu") and is_within("eu", "")
+expect not is_within("europe/4.csv", "eu") and not is_within("eu", "eu/1.csv")
