@@ -1,0 +1,152 @@
+// Remembers what each log has contributed, and reconciles that with what's on disk.
+pub module
+
+import io
+import logging
+import sorted { SortedMap }
+import system { FsError }
+import xxh
+import /src/fit/tallies { Entry }
+import ./contents { Contents }
+import ./listing { Tree }
+
+const chunk_bytes = 1 << 16
+
+// One read of a file names this many malformed lines, and then only counts them.
+const max_lines_named = 20
+
+// Paths are relative to the top of the tree, which is "".
+pub type Ledger {
+  tree: Tree,
+  logs: SortedMap<Text, Contents> = SortedMap.new(),
+  unreadable: Map<Text, FsError> = Map(),
+}
+
+pub data Summary { logs: Int, points: Int, unfinished_lines: Int, unreadable: Int }
+
+type Withdrawal = removed | truncated | replaced | unreadable
+
+pub fn Ledger.new(take tree: Tree) -> Ledger { Ledger { tree } }
+
+// Returns the logs and folders that couldn't be read when they were last tried.
+pub fn Ledger.unreadable_paths(self) -> List<Text> { @unreadable.keys() }
+
+pub fn Ledger.summary(self) -> Summary {
+  var summary = Summary { logs: 0, points: 0, unfinished_lines: 0, unreadable: @unreadable.size }
+  for (_, log) in @logs.pairs() {
+    summary.logs += 1
+    summary.points += log.points.size
+    if log.has_unfinished_line() { summary.unfinished_lines += 1 }
+  }
+
+  summary
+}
+
+// Looks again at everything at or below `paths`, and reports each point that has come or gone. It
+// goes only by what it finds, so it needn't know what happened there, or in what order.
+pub fn Ledger.reconcile(edit self, paths: [Text], report: fn(Entry)) {
+  var found = @tree.find_logs(paths)
+  for name in @logs_within(paths) {
+    if found.logs.has(name) { continue }
+    is_hidden_by_failure = found.failures.any((path, _) => listing.is_within(name, path))
+    @withdraw(name, if is_hidden_by_failure { :unreadable } else { :removed }, report)
+  }
+
+  for name in found.logs {
+    @follow(name, report) catch e {
+      is_gone = listing.means_gone(e.reason)
+      @withdraw(name, if is_gone { :removed } else { :unreadable }, report)
+      if not is_gone { found.failures[name] = e.reason }
+    }
+  }
+
+  @record_failures(paths, found.failures)
+}
+
+fn Ledger.logs_within(self, paths: [Text]) -> Set<Text> {
+  var names = Set<Text>()
+  for path in paths {
+    for (name, _) in sorted.with_prefix(@logs.iter(), path).pairs() {
+      if listing.is_within(name, path) { names.add(name) }
+    }
+  }
+
+  names
+}
+
+// A failure is logged once, however often it's retried.
+fn Ledger.record_failures(edit self, paths: [Text], failures: Map<Text, FsError>) {
+  for path, reason in failures {
+    if @unreadable.get(path) != reason {
+      logging.error("can't read", [("path", "{path}"), ("reason", "{reason}")])
+    }
+  }
+
+  @unreadable.retain((name, _) => not paths.any(path => listing.is_within(name, path)))
+  for path, reason in failures { @unreadable[path] = reason }
+}
+
+fn Ledger.follow(edit self, name: Str, report: fn(Entry)) {
+  file = @tree.open(name)
+  if @logs.get(name) is some(known) and rewrite_of(file, known) is some(reason) {
+    @withdraw(name, reason, report)
+  }
+
+  read_rest(file, name, edit @logs.get_or_insert(name, Contents.new()), report)
+}
+
+// Returns none if the file still begins with all that was read from it. Nothing short of reading it
+// shows that: a file that's rewritten in place keeps its inode, and may keep its time or have
+// grown.
+fn rewrite_of(file: io.File, known: Contents) -> Withdrawal? {
+  if file.size() < known.size { return :truncated }
+  var hash = xxh.Xxh64.new()
+  each_chunk(file, 0, known.size, chunk => hash.add(chunk))
+  if hash.digest() == known.checksum() { none } else { :replaced }
+}
+
+fn read_rest(file: io.File, name: Str, edit log: Contents, report: fn(Entry)) {
+  var malformed_count = 0
+  each_chunk(file, log.size, file.size(), chunk => {
+    first_new = log.points.size
+    log.add(chunk, line => {
+      malformed_count += 1
+      if malformed_count <= max_lines_named {
+        logging.warn("malformed line", [
+          ("file", "{name}"),
+          ("line", "{line.line_number}"),
+          ("problem", line.problem.message),
+        ])
+      }
+    })
+
+    for point in log.points[first_new..] { report(Entry.adding(point)) }
+  })
+
+  if malformed_count > max_lines_named {
+    unnamed = malformed_count - max_lines_named
+    logging.warn("more malformed lines", [("file", "{name}"), ("count", "{unnamed}")])
+  }
+}
+
+// Stops early if the file is truncated meanwhile. That change has an event of its own, and the
+// checksum then covers just the bytes that were really read.
+fn each_chunk(file: io.File, from: Size, to: Size, handle: fn([u8])) {
+  var buffer = List.filled(chunk_bytes, u8(0)), at: Int = from
+  while at < to {
+    count = file.read_at(at, edit buffer[..min(chunk_bytes, to - at)])
+    if count == 0 { return }
+    handle(buffer[..count])
+    at += count
+  }
+}
+
+fn Ledger.withdraw(edit self, name: Str, reason: Withdrawal, report: fn(Entry)) {
+  log = @logs.remove(name) else return
+  for point in log.points { report(Entry.withdrawing(point)) }
+  logging.info("withdrew file", [
+    ("file", "{name}"),
+    ("reason", "{reason}"),
+    ("points", "{log.points.size}"),
+  ])
+}
