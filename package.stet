@@ -1,9 +1,11 @@
 stet 55 sha384:26ddffcae810c9e652173bd82c143449b901fbec22662ef3d37be99e9c436ea6b13803723d2f2c6d0cbd96cded67af8a
 
-// All that this program may access. If its code needs more, stet check says what to add.
+// All that this program may access. It can't change the logs, since the curve is kept outside them.
 limits src/main.stet
-  may read args
+  may read $1
+  may edit $2
 
-// The layers. Each can import only the ones listed above it, or there would be a cycle.
+// The layers, from the bottom up: the fit, reading logs, and the loop that joins them.
 folder src/fit trusted
 folder src/logs trusted
+folder src/watch trusted

@@ -1,0 +1,54 @@
+// Passes the changes in the logs to the fit, and the fit to its file.
+pub module
+
+import io
+import logging
+import /src/fit/fit { Fit }
+import /src/fit/tallies { Entry }
+import /src/logs/ledger { Ledger }
+import /src/logs/listing { Tree }
+import ./curve
+
+// Changes are applied in batches, so that a branch of the fit isn't joined again for each one.
+const batch_size = 1 << 20
+
+pub type Calibration { ledger: Ledger, fit: Fit, output: Path, is_published: Bool = false }
+
+pub fn Calibration.new(take tree: Tree, output: Path) -> Calibration {
+  Calibration { ledger: Ledger.new(tree), fit: Fit.new(), output }
+}
+
+pub fn Calibration.unreadable_paths(self) -> List<Text> { @ledger.unreadable_paths() }
+
+// Brings the fit up to date with everything at or below `paths`.
+pub fn Calibration.refresh(edit self, paths: [Text]) {
+  var batch = List<Entry>()
+  @ledger.reconcile(paths, change => {
+    @is_published = false
+    batch.push(change)
+    if batch.size == batch_size { @fit.apply(replace(edit batch, [])) }
+  })
+
+  @fit.apply(batch)
+}
+
+// Refreshes the whole tree. The curve is then saved again, in case someone has changed its file.
+pub fn Calibration.scan(edit self, reason: LogLine) {
+  @refresh([""])
+  @is_published = false
+  summary = @ledger.summary()
+  logging.info("scanned", [
+    ("reason", reason),
+    ("logs", "{summary.logs}"),
+    ("points", "{summary.points}"),
+    ("unfinished_lines", "{summary.unfinished_lines}"),
+    ("unreadable", "{summary.unreadable}"),
+  ])
+}
+
+// Replaces the curve's file in one step, unless it's up to date.
+pub fn Calibration.publish(edit self) {
+  if @is_published { return }
+  io.save(@output, curve.render(@fit.blocks()))
+  @is_published = true
+}

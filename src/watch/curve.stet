@@ -1,0 +1,41 @@
+// The file that dashboards read.
+import /src/fit/blocks { Block }
+import /src/fit/points { Exact, value_of }
+import /src/fit/tallies { Tally }
+
+const billion = 1_000_000_000
+
+internal fn render(blocks: [Block]) -> Text {
+  var text = "min_score,max_score,rate,weight,points\n"
+  for block in blocks {
+    scores = "{value_of(block.low)},{value_of(block.high)}"
+    text.add("{scores},{rate(block.tally)},{weight(block.tally)},{block.tally.points}\n")
+  }
+
+  text
+}
+
+// It's rounded once, from the exact totals. Dividing floats could swap two rates that nearly tie.
+fn rate(tally: Tally) -> Exact {
+  billionths = tally.hits.div_round(tally.weight, :half_even) else panic("a block has some weight")
+  Exact.units(Int(billionths))
+}
+
+// A total may be too large for an Exact.
+fn weight(tally: Tally) -> Text {
+  "{tally.weight / billion}.{Int(tally.weight % billion).zero_pad(9)}".without_trailing_zeros()
+}
+
+test "a curve has a row for each block" {
+  two_thirds = Tally { points: 2, weight: 1_500_000_000, hits: 1_000_000_000_000_000_000 }
+  heavy = Tally { points: 100, weight: i128(100) * billion * billion, hits: 0 }
+  blocks = [
+    Block { low: points.score_of(-2.5), high: points.score_of(0.1), tally: heavy },
+    Block { low: points.score_of(3.0), high: points.score_of(3.0), tally: two_thirds },
+  ]
+  expect render(blocks).lines() == [
+    "min_score,max_score,rate,weight,points",
+    "-2.5,0.1,0.000000000,100000000000,100",
+    "3,3,0.666666667,1.5,2",
+  ]
+}
