@@ -1,23 +1,41 @@
-// calibrate LOGS CURVE [--suffix SUFFIX]...
+// calibrate LOGS CURVE [--suffix SUFFIX]... [--rescan-every DURATION] [--once]
 //
-// Writes an isotonic fit of the prediction logs below LOGS to the file CURVE.
+// Keeps an isotonic fit of the prediction logs below LOGS in the file CURVE.
 import cli
 import io
 import ./logs/listing { Tree }
 import ./watch/calibration { Calibration }
+import ./watch/watcher
 
 // Keeps a calibration curve current with a tree of prediction logs.
 data Options {
-  logs: cli.File,        // the folder of logs
-  curve: cli.File,       // the CSV file to write, outside that folder
-  suffixes: List<Text>,  // how a log's name ends, in place of .csv and .log
+  logs: cli.File,                // the folder of logs
+  curve: cli.File,               // the CSV file to write, outside that folder
+  suffixes: List<Text>,          // how a log's name ends, in place of .csv and .log
+  rescan_every: Interval = 10m,  // how often to look for changes that had no event
+  once: Bool,                    // write the curve and exit
 }
 
 Options is cli.Cli {
-  logs as "LOGS", curve as "CURVE", suffixes as "--suffix SUFFIX"
+  logs as "LOGS"
+  curve as "CURVE"
+  suffixes as "--suffix SUFFIX"
+  rescan_every as "--rescan-every DURATION"
 }
 
+type Interval = Duration where it > 0s
+
 const default_suffixes: List<Text> = [".csv", ".log"]
+
+fn run_once(take calibration: Calibration) -> u8 {
+  calibration.scan("start")
+  if not calibration.unreadable_paths().is_empty() {
+    return io.report(1, "calibrate: the curve wasn't written, since some logs can't be read")
+  }
+
+  calibration.publish()
+  0
+}
 
 fn run(options: Options) -> u8 {
   (top, output) = (options.logs.path(), options.curve.path())
@@ -27,13 +45,11 @@ fn run(options: Options) -> u8 {
   }
 
   suffixes = if options.suffixes.is_empty() { default_suffixes } else { options.suffixes }
-  var calibration = Calibration.new(Tree { top, suffixes }, output)
-  calibration.scan("start")
-  if not calibration.unreadable_paths().is_empty() {
-    return io.report(1, "calibrate: the curve wasn't written, since some logs can't be read")
-  }
+  calibration = Calibration.new(Tree { top, suffixes }, output)
+  if options.once { return run_once(calibration) }
 
-  calibration.publish()
+  // A signal needs no handler, since the curve is replaced in one step and nothing else is saved.
+  watcher.run(top, calibration, options.rescan_every)
   0
 }
 

@@ -24,7 +24,7 @@ fn with_logs(scene: fn()) {
 
 test "the logs of a tree are fitted together" with scenarios {
   with_logs(() => {
-    expect run_command("logs curve") == CommandResult {
+    expect run_command("--once logs curve") == CommandResult {
       stderr: "info: scanned reason=start logs=2 points=4 unfinished_lines=0 unreadable=0\n",
     }
 
@@ -34,9 +34,9 @@ test "the logs of a tree are fitted together" with scenarios {
 
 test "--suffix chooses the logs" with scenarios {
   with_logs(() => {
-    expect run_command("logs curve --suffix .txt").exit_code == 0
+    expect run_command("--once logs curve --suffix .txt").exit_code == 0
     expect read_file("curve") == "{header}0.5,0.5,1.000000000,1,1\n"
-    expect run_command("logs curve --suffix .none").exit_code == 0
+    expect run_command("--once logs curve --suffix .none").exit_code == 0
     expect read_file("curve") == header
   })
 }
@@ -55,7 +55,7 @@ test "a wrong command line leaves the files alone" with scenarios {
 test "no curve is written if a log can't be read" with scenarios {
   with_logs(() => {
     main_host().edit_disk(disk => { disk.denied = ["logs/eu/1.csv"] })
-    expect run_command("logs curve").exit_code == 1
+    expect run_command("--once logs curve").exit_code == 1
     expect read_file("curve") is none
   })
 }
@@ -63,6 +63,6 @@ test "no curve is written if a log can't be read" with scenarios {
 test "whatever fails, the curve is the old one or the new one" with scenarios {
   with_logs(() => {
     write_file("curve", header)
-    check_all_or_nothing("logs curve")
+    check_all_or_nothing("--once logs curve")
   })
 }

@@ -1,0 +1,135 @@
+// These tests run the loop on a fake disk, with simulated time.
+import file_details
+import io
+import system { Disks, FakeDisk, FakeLog }
+import unix { FakeWatch }
+import /src/logs/listing { Tree }
+
+fn first_disk() -> FakeDisk {
+  var disk = FakeDisk.new()
+  disk.files["logs/eu/a.csv"] = "1,0.2,1\n2,0.4,1\n".bytes
+  disk.files["logs/us/b.csv"] = "3,0,2\n".bytes
+  disk
+}
+
+with Fs, Disk, Disks, FileInfo, FileControl = first_disk(),
+  Watch = FakeWatch.new(),
+  Log = FakeLog.new()
+
+// The curve with b.csv, whose point merges those of a.csv, and the curve without it.
+const merged = "1,3,0.150000000,4,3"
+const split = "1,1,0.200000000,1,1 2,2,0.400000000,1,1"
+
+fn new_calibration(output: Path) -> Calibration {
+  Calibration.new(Tree { top: "logs", suffixes: [".csv"] }, output)
+}
+
+fn while_watching(scene: concurrent fn() fails io.Error) {
+  tasks.cancel_when(
+    () => run("logs", new_calibration("curve"), 10m),
+    () => {
+      _ = tasks.sleep(1s)
+      scene() catch e { panic("the scene failed: {e}") }
+    },
+  )
+}
+
+fn rows(path: Path) -> Text { io.read_text(path).lines()[1..].join(" ") }
+
+fn curve_after(time: Duration) -> Text {
+  _ = tasks.sleep(time)
+  rows("curve")
+}
+
+fn was_logged(text: Str) -> Bool { Log.lines.any(line => line.contains(text)) }
+
+test "an append is folded in without a rescan" {
+  while_watching(() => {
+    expect rows("curve") == merged
+    io.append_lines("logs/eu/a.csv", "4,1,1\n")
+    expect curve_after(100ms) == "{merged} 4,4,1.000000000,1,1"
+    expect Log.lines.size == 1 and was_logged("scanned reason=start")
+  })
+}
+
+type Loss = truncated | replaced | rotated | removed | folder_moved_out
+
+test "however a file's points go, the block that they merged splits" {
+  loss = each(Loss.all)
+  while_watching(() => {
+    match loss {
+      :truncated => io.open_to_write("logs/us/b.csv").resize(0)
+      :replaced => io.save("logs/us/b.csv", "# This export is empty.\n")
+      :rotated => io.rename("logs/us/b.csv", "logs/us/b.csv.1")
+      :removed => io.remove("logs/us/b.csv")
+      :folder_moved_out => io.rename("logs/us", "archive")
+    }
+
+    expect curve_after(100ms) == split and was_logged(`withdrew file file="us/b.csv"`)
+  })
+}
+
+test "lost events lead to a rescan" {
+  while_watching(() => {
+    Fs.files["logs/us/b.csv"] = []  // This has no event.
+    Watch.emit(-1, :events_lost, false, 0, [])
+    expect curve_after(100ms) == split and was_logged("scanned reason=events_lost")
+  })
+}
+
+test "a change that has no event is found by the next scheduled rescan" {
+  while_watching(() => {
+    Fs.files["logs/us/b.csv"] = []
+    expect curve_after(9m) == merged
+    expect curve_after(1m) == split and was_logged("scanned reason=schedule")
+  })
+}
+
+test "a tree that goes away is followed again when it's back" {
+  while_watching(() => {
+    io.rename("logs", "aside")
+    expect curve_after(6s) == ""
+    io.rename("aside", "logs")
+    expect curve_after(6s) == merged
+    io.remove("logs/us/b.csv")
+    expect curve_after(100ms) == split
+  })
+}
+
+test "the tree is polled if the system has no watches left" {
+  Fs.max_watches = each(0, 2)
+  while_watching(() => {
+    io.remove("logs/us/b.csv")
+    expect curve_after(6s) == split and was_logged("can't watch the tree")
+  })
+}
+
+test "a log that's unreadable for a moment doesn't show in the curve" {
+  while_watching(() => {
+    file_details.chmod("logs/us/b.csv", 0)
+    expect curve_after(1s) == merged and was_logged("can't read")
+    file_details.chmod("logs/us/b.csv", 0o644)
+    expect curve_after(100ms) == merged
+  })
+}
+
+test "a log that stays unreadable is left out, and the others are still followed" {
+  while_watching(() => {
+    file_details.chmod("logs/us", 0)
+    expect curve_after(6s) == split
+    io.save("logs/eu/a.csv", "1,1,2\n")
+    expect curve_after(100ms) == "1,1,1.000000000,2,1"
+    file_details.chmod("logs/us", 0o755)
+    expect curve_after(6s) == "1,3,0.500000000,4,2"
+  })
+}
+
+test "a curve that can't be written is tried again" {
+  while_watching(() => {
+    Fs.free_bytes = 0
+    io.remove("logs/us/b.csv")
+    expect curve_after(1s) == merged and was_logged("can't write the curve")
+    Fs.free_bytes = 1_000_000
+    expect curve_after(5s) == split
+  })
+}
