@@ -3,6 +3,7 @@ import file_details
 import io
 import system { Disks, FakeDisk, FakeLog }
 import unix { FakeWatch }
+import /src/fit/model { Sample }
 import /src/logs/listing { Tree }
 
 fn first_disk() -> FakeDisk {
@@ -131,5 +132,78 @@ test "a curve that can't be written is tried again" {
     expect curve_after(1s) == merged and was_logged("can't write the curve")
     Fs.free_bytes = 1_000_000
     expect curve_after(5s) == split
+  })
+}
+
+type Folder = eu | us
+type Name = a | b
+data LogFile { folder: Folder, name: Name }
+
+type Action =
+  | append(LogFile, List<Sample>)
+  | rewrite_in_place(LogFile, List<Sample>)
+  | replace(LogFile, List<Sample>)
+  | truncate(LogFile, size: u8)
+  | rotate(LogFile)
+  | rename(LogFile, to: LogFile)
+  | remove_folder(Folder)
+  | rename_folder(Folder, to: Folder)
+  | rewrite_unseen(LogFile, List<Sample>)
+  | pause(milliseconds: u8)
+
+fn LogFile.path(self) -> Path { "logs/{@folder.name}/{@name.name}.csv" }
+
+fn LogFile.create(self) -> io.File {
+  io.make_folders("logs/{@folder.name}")
+  io.open_to_write(@path())
+}
+
+fn as_lines(samples: [Sample]) -> Text {
+  samples.map(sample => "{sample.score},{F64(sample.halves) / 2.0},{sample.weight}\n").join("")
+}
+
+fn act(action: Action) {
+  match action {
+    :append(log, samples) => log.create().add(as_lines(samples))
+    :rewrite_in_place(log, samples) => log.create().write_at(0, as_lines(samples))
+    :replace(log, samples) => io.save(log.path(), as_lines(samples))
+    :truncate(log, size) => {
+      file = log.create()
+      file.resize(Int(size) % (file.size() + 1))
+    }
+    :rotate(log) => io.rename(log.path(), "{log.path()}.1")
+    :rename(log, to) => io.rename(log.path(), to.path())
+    :remove_folder(folder) => io.remove_tree("logs/{folder.name}")
+    :rename_folder(folder, to) => io.rename("logs/{folder.name}", "logs/{to.name}")
+    :rewrite_unseen(log, samples) => {
+      Fs.files["logs/{log.folder.name}/{log.name.name}.csv"] = as_lines(samples).bytes
+
+      // The system reports that events were lost, and then has nothing more to say of this one.
+      Watch.emit(-1, :events_lost, false, 0, [])
+    }
+    :pause(milliseconds) => { _ = tasks.sleep(Duration.from_ms(milliseconds)) }
+  }
+}
+
+fn act_all(actions: [Action]) {
+  for action in actions {
+    // The other writer, or an earlier action, may have left no way to do this one. A save is busy
+    // if the other writer removes its temporary file.
+    act(action) catch e {
+      if e.reason is not :missing | :not_empty | :exists | :busy { panic("{e}") }
+    }
+  }
+}
+
+test "after two writers have done anything at once, the curve is the one from scratch" (
+  first: List<Action>,
+  second: List<Action>,
+) {
+  while_watching(() => {
+    _ = tasks.all(() => act_all(first), () => act_all(second))
+    var from_scratch = new_calibration("expected")
+    from_scratch.scan("test")
+    from_scratch.publish()
+    expect curve_after(1s) == rows("expected")
   })
 }
