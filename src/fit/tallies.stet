@@ -11,13 +11,49 @@ pub data Tally { points: Int, weight: i128, hits: i128 }
 // The total of some points that have the same score.
 pub data Entry { score: Score, tally: Tally }
 
+// One of the three totals, over the scores from `low` to `high`. A claim about every Measure covers
+// the count, the weight and the hits of each score and each range of scores.
+pub data Measure { part: Part, low: Score, high: Score }
+pub type Part = points | weight | hits
+
+pub spec fn share(entry: Entry, measure: Measure) -> Int {
+  if not (measure.low <= entry.score <= measure.high) { return 0 }
+  match measure.part {
+    :points => entry.tally.points
+    :weight => entry.tally.weight
+    :hits => entry.tally.hits
+  }
+}
+
+pub spec fn total(entries: [Entry], measure: Measure) -> Int {
+  entries.sum(entry => share(entry, measure))
+}
+
+pub spec fn scores_rise(entries: [Entry]) -> Bool {
+  every j in 0..entries.size {
+    every i in 0..j { entries[i].score < entries[j].score }
+  }
+}
+
+pub spec fn all_positive(entries: [Entry]) -> Bool {
+  every entry in entries { entry.tally.points > 0 and entry.tally.weight > 0 }
+}
+
 pub fn Entry.adding(point: Point) -> Entry {
+  claim result.score == point.score and result.tally.points == 1
+  claim result.tally.weight == point.weight.units
+  claim result.tally.hits == point.weight.units * point.outcome.units
+
   weight = i128(point.weight.units)
   hits = weight * point.outcome.units
   Entry { score: point.score, tally: Tally { points: 1, weight, hits } }
 }
 
 pub fn Entry.withdrawing(point: Point) -> Entry {
+  claim every measure: Measure {
+    share(result, measure) == -share(Entry.adding(point), measure)
+  }
+
   Tally { points, weight, hits } = Entry.adding(point).tally
   Entry { score: point.score, tally: Tally { points: -points, weight: -weight, hits: -hits } }
 }
@@ -31,6 +67,7 @@ fn Tally.is_zero(self) -> Bool { @points == 0 and @weight == 0 and @hits == 0 }
 // Compares the weighted means exactly.
 internal fn Tally.has_lower_rate(self, other: Tally) -> Bool {
   require @weight > 0 and other.weight > 0
+  claim result == (@hits * other.weight < other.hits * @weight)
 
   if @hits.checked_mul(other.weight) is some(left)
       and other.hits.checked_mul(@weight) is some(right) {
@@ -44,10 +81,23 @@ internal fn Tally.has_lower_rate(self, other: Tally) -> Bool {
 
 // Returns one entry for each score, in order. A score whose entries cancel out is left out.
 internal fn net(take entries: List<Entry>) -> List<Entry> {
+  claim scores_rise(result)
+  claim every measure: Measure { total(result, measure) == total(old entries, measure) }
+  claim every entry in result {
+    any given in old entries { given.score == entry.score }
+  }
+
   entries.sort_by_int(entry => entry.score)
   var totals = List<Entry>()
   totals.reserve(entries.size)
-  for entry in entries {
+  for at, entry in entries {
+    invariant scores_rise(totals)
+    invariant every kept in totals {
+      any i in 0..at { entries[i].score == kept.score }
+    }
+
+    invariant every measure: Measure { total(totals, measure) == total(entries[..at], measure) }
+
     var tally = entry.tally
     if totals.last() is some(last) and last.score == entry.score {
       tally = tally.plus(last.tally)
