@@ -5,9 +5,9 @@
 // on the way up. The rest of the history isn't looked at.
 pub module
 
-import ./blocks { Block }
+import ./blocks { Block, as_pools, from_scratch }
 import ./points { Score }
-import ./tallies { Entry }
+import ./tallies { Entry, Measure, all_positive, scores_rise, total }
 
 const max_leaf_size = 64
 
@@ -15,22 +15,66 @@ pub type Fit { root: Node }
 
 // `size` counts the entries, which is the number of different scores.
 type Node { size: Size, blocks: List<Block>, shape: Shape }
+  claim scores_rise(entries_in(@shape)) and all_positive(entries_in(@shape))
+  claim as_pools(@blocks) == from_scratch(entries_in(@shape))
+  claim if @shape is :branch(split, lower, upper) {
+    is_split_at(split, entries_in(lower.shape), entries_in(upper.shape))
+  }
 
-// The scores in `lower` are below `split`, and those in `upper` aren't.
 type Shape = leaf(entries: List<Entry>) | branch(split: Score, lower: Node, upper: Node)
 
-pub fn Fit.new() -> Fit { Fit { root: build([]) } }
+spec fn entries_in(shape: Shape) -> [Entry] {
+  match shape {
+    :leaf(entries) => entries
+    :branch(_, lower, upper) => entries_in(lower.shape) + entries_in(upper.shape)
+  }
+}
+
+spec fn is_split_at(split: Score, lower: [Entry], upper: [Entry]) -> Bool {
+  (every entry in lower { entry.score < split }) and (every entry in upper { entry.score >= split })
+}
+
+// Whether every score in `after` comes from `before` or from `changes`, and the totals add up.
+spec fn is_changed_by(before: [Entry], changes: [Entry], after: [Entry]) -> Bool {
+  (every measure: Measure {
+    total(after, measure) == total(before, measure) + total(changes, measure)
+  })
+    and (every entry in after {
+      (any other in before { other.score == entry.score })
+        or (any other in changes { other.score == entry.score })
+    })
+}
+
+// The points that the fit holds, added up for each score.
+pub spec fn Fit.entries(self) -> [Entry] { entries_in(@root.shape) }
+
+pub fn Fit.new() -> Fit {
+  claim result.entries().size == 0
+
+  Fit { root: build([]) }
+}
 
 // Returns the blocks in order of score.
-pub fn Fit.blocks(self) -> [Block] { @root.blocks }
+pub fn Fit.blocks(self) -> [Block] {
+  claim as_pools(result) == from_scratch(@entries())
+
+  @root.blocks
+}
 
 // Adds and withdraws points, in any order. A point may be withdrawn only if it has been added.
 pub fn Fit.apply(edit self, take changes: List<Entry>) {
+  claim every measure: Measure {
+    total(@entries(), measure) == total((old self).entries(), measure) + total(old changes, measure)
+  }
+
   root = replace(edit @root, build([]))
   @root = root.updated(tallies.net(changes))
 }
 
 fn Node.updated(take self, changes: [Entry]) -> Node {
+  proved require scores_rise(changes)
+  claim is_changed_by(entries_in((old self).shape), changes, entries_in(result.shape))
+
   if changes.is_empty() { return self }
 
   match take @shape {
@@ -43,6 +87,9 @@ fn Node.updated(take self, changes: [Entry]) -> Node {
 }
 
 fn remaining(take entries: List<Entry>, changes: [Entry]) -> List<Entry> {
+  claim scores_rise(result) and all_positive(result)
+  claim is_changed_by(old entries, changes, result)
+
   entries.extend(changes)
   totals = tallies.net(entries)
   if totals.any(entry => entry.tally.points <= 0 or entry.tally.weight <= 0) {
@@ -55,6 +102,9 @@ fn remaining(take entries: List<Entry>, changes: [Entry]) -> List<Entry> {
 // Rebuilds a branch that has become small or lopsided. That takes as long as the branch is large,
 // but only follows changes to a fixed share of it.
 fn balanced(split: Score, take lower: Node, take upper: Node) -> Node {
+  proved require is_split_at(split, entries_in(lower.shape), entries_in(upper.shape))
+  claim entries_in(result.shape) == entries_in((old lower).shape) + entries_in((old upper).shape)
+
   size = lower.size + upper.size
   if size > max_leaf_size / 2 and min(lower.size, upper.size) >= size / 4 {
     return branch(split, lower, upper)
@@ -68,6 +118,8 @@ fn balanced(split: Score, take lower: Node, take upper: Node) -> Node {
 }
 
 fn Node.move_entries(take self, edit into: List<Entry>) {
+  claim into == old into + entries_in((old self).shape)
+
   match take @shape {
     :leaf(entries) => into.extend(entries)
     :branch(_, lower, upper) => {
@@ -78,6 +130,9 @@ fn Node.move_entries(take self, edit into: List<Entry>) {
 }
 
 fn build(entries: [Entry]) -> Node {
+  proved require scores_rise(entries) and all_positive(entries)
+  claim entries_in(result.shape) == entries
+
   if entries.size <= max_leaf_size {
     return Node { size: entries.size, blocks: blocks.pool(entries), shape: :leaf(copy entries) }
   }
@@ -87,6 +142,10 @@ fn build(entries: [Entry]) -> Node {
 }
 
 fn branch(split: Score, take lower: Node, take upper: Node) -> Node {
+  proved require is_split_at(split, entries_in(lower.shape), entries_in(upper.shape))
+  claim entries_in(result.shape) == entries_in((old lower).shape) + entries_in((old upper).shape)
+
+  proof blocks.fits_join(entries_in(lower.shape), entries_in(upper.shape))
   Node {
     size: lower.size + upper.size,
     blocks: blocks.join(lower.blocks, upper.blocks),
