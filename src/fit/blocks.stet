@@ -2,9 +2,9 @@
 pub module
 
 import ./points { Score }
-import ./tallies { Entry, Measure, Tally, all_positive, scores_rise, total }
+import ./tallies { Entry, Measure, Part, Tally, all_positive, scores_rise, total }
 
-part proofs/blocks
+part proofs/blocks, proofs/rules
 
 // The points whose scores are from `low` to `high`, which share one fitted rate.
 pub data Block { low: Score, high: Score, tally: Tally }
@@ -61,6 +61,34 @@ pub spec fn from_scratch(entries: [Entry]) -> [Pool] {
 pub spec fn pushed_all(pools: [Pool], more: [Pool]) -> [Pool] {
   last = more.last() else return pools
   pushed(pushed_all(pools, more[..more.size - 1]), last)
+}
+
+// The next four say what a right fit is, without saying how to find one.
+
+pub spec fn rates_rise(pools: [Pool]) -> Bool {
+  every at in 1..pools.size {
+    pools[at - 1].high < pools[at].low and rate_rises(pools[at - 1], pools[at])
+  }
+}
+
+pub spec fn is_covered(entry: Entry, pools: [Pool]) -> Bool {
+  any pool in pools { pool.low <= entry.score <= pool.high }
+}
+
+pub spec fn has_exact_totals(pool: Pool, entries: [Entry]) -> Bool {
+  Pool { low, high, points, weight, hits } = pool
+  low <= high
+    and weight > 0
+    and points == total(entries, Measure { part: :points, low, high })
+    and weight == total(entries, Measure { part: :weight, low, high })
+    and hits == total(entries, Measure { part: :hits, low, high })
+}
+
+// Whether the points up to `cut` have a lower rate than the pool, and so shouldn't be part of it.
+pub spec fn splits_at(pool: Pool, cut: Int, entries: [Entry]) -> Bool {
+  weight = total(entries, Measure { part: :weight, low: pool.low, high: cut })
+  hits = total(entries, Measure { part: :hits, low: pool.low, high: cut })
+  pool.low <= cut <= pool.high and hits * pool.weight < pool.hits * weight
 }
 
 // Fits entries that are in order of score.

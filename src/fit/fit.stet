@@ -57,8 +57,23 @@ pub fn Fit.new() -> Fit {
 // Returns the blocks in order of score.
 pub fn Fit.blocks(self) -> [Block] {
   claim as_pools(result) == from_scratch(@entries())
+  claim blocks.rates_rise(as_pools(result))
+  claim every entry in @entries() { blocks.is_covered(entry, as_pools(result)) }
+  claim every pool in as_pools(result) { blocks.has_exact_totals(pool, @entries()) }
+  claim every pool in as_pools(result) {
+    every cut: Score { not blocks.splits_at(pool, cut, @entries()) }
+  }
 
+  proof blocks.from_scratch_is_right(@entries())
   @root.blocks
+}
+
+// The blocks depend only on the points that are held, and not on how they came to be.
+pub proof fn history_does_not_matter(a: Fit, b: Fit) {
+  require every measure: Measure { total(a.entries(), measure) == total(b.entries(), measure) }
+  claim as_pools(a.blocks()) == as_pools(b.blocks())
+
+  blocks.totals_decide_entries(a.entries(), b.entries())
 }
 
 // Adds and withdraws points, in any order. A point may be withdrawn only if it has been added.

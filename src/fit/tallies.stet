@@ -13,7 +13,7 @@ pub data Entry { score: Score, tally: Tally }
 
 // One of the three totals, over the scores from `low` to `high`. A claim about every Measure covers
 // the count, the weight and the hits of each score and each range of scores.
-pub data Measure { part: Part, low: Score, high: Score }
+pub spec data Measure { part: Part, low: Score, high: Score }
 pub type Part = points | weight | hits
 
 pub spec fn share(entry: Entry, measure: Measure) -> Int {
