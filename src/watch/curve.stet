@@ -17,8 +17,23 @@ internal fn render(blocks: [Block]) -> Text {
 
 // It's rounded once, from the exact totals. Dividing floats could swap two rates that nearly tie.
 fn rate(tally: Tally) -> Exact {
-  billionths = tally.hits.div_round(tally.weight, :half_even) else panic("a block has some weight")
+  require tally.weight > 0
+  claim 2 * (result.units * tally.weight - tally.hits).abs() <= tally.weight
+
+  billionths = tally.hits.div_round(tally.weight, :half_even) else never
   Exact.units(Int(billionths))
+}
+
+pub proof fn rounding_keeps_order(lower: Tally, higher: Tally) {
+  require lower.weight > 0 and higher.weight > 0
+  require lower.hits * higher.weight < higher.hits * lower.weight
+  claim rate(lower) <= rate(higher)
+
+  spec a = rate(lower).units
+  spec b = rate(higher).units
+  prove (2 * a - 1) * lower.weight * higher.weight <= 2 * lower.hits * higher.weight
+  prove 2 * higher.hits * lower.weight <= (2 * b + 1) * higher.weight * lower.weight
+  prove (b + 1 - a) * (lower.weight * higher.weight) > 0
 }
 
 // A total may be too large for an Exact.
