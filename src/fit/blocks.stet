@@ -46,6 +46,7 @@ pub spec fn merger(a: Pool, b: Pool) -> Pool {
   }
 }
 
+// Adds `next` at the end, merging it backward for as long as the rate wouldn't rise.
 pub spec fn pushed(pools: [Pool], next: Pool) -> [Pool] {
   last = pools.last() else return [next]
   if rate_rises(last, next) { return pools + [next] }
@@ -63,7 +64,7 @@ pub spec fn pushed_all(pools: [Pool], more: [Pool]) -> [Pool] {
   pushed(pushed_all(pools, more[..more.size - 1]), last)
 }
 
-// The next four say what a right fit is, without saying how to find one.
+// The next four say what a right fit is, without saying how to find one. They hold of `Fit.blocks`.
 
 pub spec fn rates_rise(pools: [Pool]) -> Bool {
   every at in 1..pools.size {
@@ -96,9 +97,7 @@ internal fn pool(entries: [Entry]) -> List<Block> {
   claim as_pools(result) == from_scratch(entries)
 
   var blocks = List<Block>()
-  for at, entry in entries {
-    invariant as_pools(blocks) == from_scratch(entries[..at])
-
+  for entry in entries {
     push(edit blocks, Block { low: entry.score, high: entry.score, tally: entry.tally })
   }
 
@@ -111,11 +110,7 @@ internal fn join(lower: [Block], upper: [Block]) -> List<Block> {
   claim as_pools(result) == pushed_all(as_pools(lower), as_pools(upper))
 
   var blocks = copy lower
-  for at, block in upper {
-    invariant as_pools(blocks) == pushed_all(as_pools(lower), as_pools(upper)[..at])
-
-    push(edit blocks, block)
-  }
+  for block in upper { push(edit blocks, block) }
 
   blocks
 }

@@ -34,7 +34,7 @@ spec fn is_split_at(split: Score, lower: [Entry], upper: [Entry]) -> Bool {
   (every entry in lower { entry.score < split }) and (every entry in upper { entry.score >= split })
 }
 
-// Whether every score in `after` comes from `before` or from `changes`, and the totals add up.
+// Whether the totals add up, and every score in `after` comes from `before` or from `changes`.
 spec fn is_changed_by(before: [Entry], changes: [Entry], after: [Entry]) -> Bool {
   (every measure: Measure {
     total(after, measure) == total(before, measure) + total(changes, measure)

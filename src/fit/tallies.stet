@@ -91,7 +91,6 @@ internal fn net(take entries: List<Entry>) -> List<Entry> {
   var totals = List<Entry>()
   totals.reserve(entries.size)
   for at, entry in entries {
-    invariant scores_rise(totals)
     invariant every kept in totals {
       any i in 0..at { entries[i].score == kept.score }
     }

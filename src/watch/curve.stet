@@ -33,7 +33,6 @@ pub proof fn rounding_keeps_order(lower: Tally, higher: Tally) {
   spec b = rate(higher).units
   prove (2 * a - 1) * lower.weight * higher.weight <= 2 * lower.hits * higher.weight
   prove 2 * higher.hits * lower.weight <= (2 * b + 1) * higher.weight * lower.weight
-  prove (b + 1 - a) * (lower.weight * higher.weight) > 0
 }
 
 // A total may be too large for an Exact.

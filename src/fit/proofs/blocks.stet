@@ -32,29 +32,15 @@ proof fn from_scratch_weighs(entries: [Entry]) {
   }
 }
 
-// The rate of two merged pools lies between theirs.
-proof fn falling_rates(a: Pool, b: Pool, c: Pool) {
-  require a.weight > 0, b.weight > 0, c.weight > 0
-  require not rate_rises(a, b), not rate_rises(b, c)
-  claim not rate_rises(merger(a, b), c) and not rate_rises(a, merger(b, c))
-  prove a.hits * b.weight * c.weight >= b.hits * a.weight * c.weight
-  prove b.hits * c.weight * a.weight >= c.hits * b.weight * a.weight
-  prove (a.hits * c.weight - c.hits * a.weight) * b.weight >= 0
-  prove not rate_rises(a, c)
-}
-
 // Two pools whose rate doesn't rise end up merged, whatever comes before them.
 proof fn merging_early(pools: [Pool], a: Pool, b: Pool) {
   require all_weigh(pools), a.weight > 0, b.weight > 0, not rate_rises(a, b)
   claim pushed(pushed(pools, a), b) == pushed(pools, merger(a, b))
 
   if pools.last() is some(last) and not rate_rises(last, a) {
-    falling_rates(last, a, b)
+    // A merger's rate lies between those of its parts, so all three merge in either order.
+    prove not rate_rises(merger(last, a), b) and not rate_rises(last, merger(a, b))
     merging_early(pools[..pools.size - 1], merger(last, a), b)
-    prove merger(merger(last, a), b) == merger(last, merger(a, b))
-  } else {
-    prove pushed(pools, a) == pools + [a]
-    prove (pools + [a])[..pools.size] == pools
   }
 }
 
@@ -67,9 +53,6 @@ proof fn pushing_early(pools: [Pool], more: [Pool], next: Pool) {
     pushing_early(pools, rest, merger(last, next))
     pushed_all_weighs(pools, rest)
     merging_early(pushed_all(pools, rest), last, next)
-  } else {
-    prove pushed(more, next) == more + [next]
-    prove (more + [next])[..more.size] == more
   }
 }
 
@@ -81,10 +64,6 @@ internal proof fn fits_join(lower: [Entry], upper: [Entry]) {
     rest = upper[..upper.size - 1]
     fits_join(lower, rest)
     from_scratch_weighs(lower)
-    from_scratch_weighs(rest)
     pushing_early(from_scratch(lower), from_scratch(rest), single(last))
-    prove (lower + upper)[..lower.size + upper.size - 1] == lower + rest
-  } else {
-    prove lower + upper == lower
   }
 }

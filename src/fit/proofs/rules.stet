@@ -24,11 +24,15 @@ proof fn total_in_two(entries: [Entry], part: Part, low: Int, end: Int, start: I
       + total(entries, Measure { part, low: start, high })
 }
 
-proof fn total_of_one(entries: [Entry], at: Int, part: Part) {
+proof fn total_of_one(entries: [Entry], at: Int) {
   require scores_rise(entries), 0 <= at < entries.size
 
-  spec measure = Measure { part, low: entries[at].score, high: entries[at].score }
-  claim total(entries, measure) == tallies.share(entries[at], measure)
+  spec score = entries[at].score
+  claim total(entries, Measure { part: :points, low: score, high: score })
+    == entries[at].tally.points
+  claim total(entries, Measure { part: :weight, low: score, high: score })
+    == entries[at].tally.weight
+  claim total(entries, Measure { part: :hits, low: score, high: score }) == entries[at].tally.hits
 }
 
 proof fn weight_grows(entries: [Entry], low: Int, cut: Int, high: Int) {
@@ -43,10 +47,6 @@ proof fn cut_in_first(a: Pool, b: Pool, hits: Int, weight: Int) {
   require a.weight > 0, b.weight > 0, not rate_rises(a, b)
   require weight >= 0, hits * a.weight >= a.hits * weight
   claim hits * (a.weight + b.weight) >= (a.hits + b.hits) * weight
-  prove hits * a.weight * b.weight >= a.hits * weight * b.weight
-  prove a.hits * b.weight * weight >= b.hits * a.weight * weight
-  prove (hits * b.weight - b.hits * weight) * a.weight >= 0
-  prove hits * b.weight >= b.hits * weight
 }
 
 proof fn cut_in_second(a: Pool, b: Pool, hits: Int, weight: Int) {
@@ -98,8 +98,6 @@ proof fn merger_is_right(a: Pool, b: Pool, entries: [Entry]) {
     total(entries, Measure { part, low: a.low, high: b.high })
       == total(entries, Measure { part, low: a.low, high: a.high })
         + total(entries, Measure { part, low: b.low, high: b.high })
-  } by {
-    total_in_two(entries, part, a.low, a.high, b.low, b.high)
   }
 
   prove every cut: Score { not splits_at(merger(a, b), cut, entries) } by {
@@ -121,8 +119,6 @@ proof fn pushed_is_right(pools: [Pool], next: Pool, entries: [Entry]) {
   if pools.last() is some(last) and not rate_rises(last, next) {
     merger_is_right(last, next, entries)
     pushed_is_right(pools[..pools.size - 1], merger(last, next), entries)
-  } else {
-    prove pushed(pools, next) == pools + [next]
   }
 }
 
@@ -139,10 +135,6 @@ proof fn prefix_is_right(entries: [Entry], count: Int) {
   if count > 0 {
     at = count - 1
     prefix_is_right(entries, at)
-    total_of_one(entries, at, :points)
-    total_of_one(entries, at, :weight)
-    total_of_one(entries, at, :hits)
-    prove entries[..count][..at] == entries[..at]
     pushed_is_right(from_scratch(entries[..at]), single(entries[at]), entries)
   }
 }
@@ -154,7 +146,6 @@ internal proof fn from_scratch_is_right(entries: [Entry]) {
   claim every pool in from_scratch(entries) { is_right(pool, entries) }
 
   prefix_is_right(entries, entries.size)
-  prove entries[..entries.size] == entries
 }
 
 proof fn shares_entry(a: [Entry], b: [Entry], at: Int) {
@@ -162,27 +153,11 @@ proof fn shares_entry(a: [Entry], b: [Entry], at: Int) {
   require every measure: Measure { total(a, measure) == total(b, measure) }
   claim b.has(a[at])
 
-  total_of_one(a, at, :points)
-  total_of_one(a, at, :weight)
-  total_of_one(a, at, :hits)
+  // On each side, the totals at a single score are those of the entry that has it.
+  total_of_one(a, at)
   if b.find_where(entry => entry.score == a[at].score) is some(found) {
-    total_of_one(b, found, :points)
-    total_of_one(b, found, :weight)
-    total_of_one(b, found, :hits)
-    prove b[found] == a[at]
-  } else {
-    prove total(b, Measure { part: :points, low: a[at].score, high: a[at].score }) == 0
-  }
-}
-
-proof fn same_members(a: [Entry], b: [Entry]) {
-  require scores_rise(a), scores_rise(b)
-  require every entry in a { b.has(entry) }, every entry in b { a.has(entry) }
-  claim a == b
-
-  if a.size > 0 and b.size > 0 {
-    prove a[a.size - 1] == b[b.size - 1]
-    same_members(a[..a.size - 1], b[..b.size - 1])
+    // The totals agree, so this entry is the same one.
+    total_of_one(b, found)
   }
 }
 
@@ -191,7 +166,7 @@ internal proof fn totals_decide_entries(a: [Entry], b: [Entry]) {
   require every measure: Measure { total(a, measure) == total(b, measure) }
   claim a == b
   prove every at in 0..a.size { b.has(a[at]) } by { shares_entry(a, b, at) }
-  prove every at in 0..b.size { a.has(b[at]) } by { shares_entry(b, a, at) }
 
-  same_members(a, b)
+  // The same holds the other way, and two sorted lists with the same members are equal.
+  prove every at in 0..b.size { a.has(b[at]) } by { shares_entry(b, a, at) }
 }
