@@ -105,6 +105,26 @@ test "the tree is polled if the system has no watches left" {
   })
 }
 
+test "a watch that fails is started again, and nothing is missed meanwhile" {
+  while_watching(() => {
+    Watch.read.answer_next(:failed(:other))
+    io.append_lines("logs/eu/a.csv", "# This ends the wait that's under way.\n")
+    _ = tasks.sleep(1s)
+    io.remove("logs/us/b.csv")
+    expect curve_after(6s) == split and was_logged("scanned reason=watch_failed")
+  })
+}
+
+test "a new folder is followed even if there's no watch left for it" {
+  Fs.max_watches = 3
+  while_watching(() => {
+    io.make_folders("logs/jp")
+    _ = tasks.sleep(1s)
+    io.append_lines("logs/jp/c.csv", "4,1,1\n")
+    expect curve_after(6s) == "{merged} 4,4,1.000000000,1,1"
+  })
+}
+
 test "a log that's unreadable for a moment doesn't show in the curve" {
   while_watching(() => {
     file_details.chmod("logs/us/b.csv", 0)
