@@ -50,8 +50,8 @@ These hold of the fit in memory, after any additions and withdrawals:
 - The blocks are those of a fit from scratch, and depend only on the points that remain. No block
   stays merged if its lower scores have a lower rate than the rest.
 
-The proofs don't rule out a panic. Totals are checked for overflow as the program runs, and the
-runtime lets it write only the curve.
+The proofs don't rule out a panic. That no total overflows, and that a withdrawal leaves no score with
+a negative count or weight, is checked on every change. The runtime lets it write only the curve.
 
 ## What's only tested
 That the fit is given the points that are on disk is only tested: parsing lines, ordering scores,
