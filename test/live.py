@@ -97,6 +97,26 @@ def test_several_writers(_program):
     expect_current("several writers")
 
 
+def test_writer_that_never_pauses(_program):
+    def points_in_curve():
+        return sum(block[4] for block in read_curve())
+
+    def write():
+        with open("logs/busy.csv", "ab", buffering=0) as file:
+            while not stop.wait(0.001):
+                file.write(b"0.5,1,1\n")
+
+    stop = threading.Event()
+    writer = threading.Thread(target=write, daemon=True)
+    writer.start()
+    for _ in range(10):
+        before = points_in_curve()
+        wait_for("a writer that never pauses", lambda: points_in_curve() > before)
+    stop.set()
+    writer.join()
+    expect_current("a writer that has stopped")
+
+
 def test_edit_that_keeps_size_and_time(_program):
     Path("logs/edited.csv").write_text("0.5,1,900\n")
     expect_current("a new file")
@@ -142,6 +162,7 @@ def main():
     try:
         expect_current("the first scan")
         test_several_writers(program)
+        test_writer_that_never_pauses(program)
         test_edit_that_keeps_size_and_time(program)
         test_overflowed_queue(program)
         test_odd_files(program)

@@ -53,6 +53,53 @@ test "an append is folded in without a rescan" {
   })
 }
 
+// Each line adds a point to the last block, 10 ms after the one before.
+fn write_without_pause(line_count: Int, after_each: fn(Int) fails io.Error) {
+  log = io.open_to_write("logs/eu/a.csv")
+  for written in 1..=line_count {
+    log.add("4,1,1\n")
+    _ = tasks.sleep(10ms)
+    after_each(written)
+  }
+}
+
+fn points_in_curve() -> Int {
+  io.read_text("curve").lines()[1..].sum(row => {
+    row.split(',').last()?.to_int() else panic("a row ends with its count")
+  })
+}
+
+test "the curve keeps up with a writer that never pauses" {
+  while_watching(() => {
+    // There were three points at the start, and the last 100 ms may be missing.
+    write_without_pause(100, written => { expect points_in_curve() >= 3 + written - 10 })
+  })
+}
+
+test "a burst of appends shows in the curve all at once" {
+  while_watching(() => {
+    write_without_pause(3, _ => { expect rows("curve") == merged })
+    expect curve_after(100ms) == "{merged} 4,4,1.000000000,3,3"
+  })
+}
+
+test "a writer that never pauses doesn't hold up a retry" {
+  while_watching(() => {
+    file_details.chmod("logs/us/b.csv", 0)
+    write_without_pause(600, _ => {})
+    expect rows("curve").starts_with(split)
+  })
+}
+
+test "a writer that never pauses doesn't hold up a scheduled rescan" {
+  while_watching(() => {
+    Fs.files["logs/us/b.csv"] = []  // This has no event.
+    expect curve_after(10m - 2s) == merged
+    write_without_pause(200, _ => {})
+    expect rows("curve").starts_with(split)
+  })
+}
+
 type Loss = truncated | replaced | rotated | removed | folder_moved_out
 
 test "however a file's points go, the block that they merged splits" {
