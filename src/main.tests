@@ -1,6 +1,7 @@
 // These tests run the real main on a simulated machine.
 import server/scenarios {
-  CommandResult, check_all_or_nothing, main_host, read_file, run_command, write_file,
+  CommandResult, check_all_or_nothing, main_host, read_file, remove_file, run_command,
+  start_command, wait, write_file,
 }
 
 const header = "min_score,max_score,rate,weight,points\n"
@@ -38,6 +39,37 @@ test "--suffix chooses the logs" with scenarios {
     expect read_file("curve") == "{header}0.5,0.5,1.000000000,1,1\n"
     expect run_command("--once logs curve --suffix .none").exit_code == 0
     expect read_file("curve") == header
+  })
+}
+
+test "the tree is rescanned as often as --rescan-every says, or every ten minutes" with scenarios {
+  (option, interval) = each(
+    ("--rescan-every 2s", 2s),
+    ("--rescan-every 90s", 90s),
+    ("", 10m),
+    ("--rescan-every 1h", 1h),
+  )
+  with_logs(() => {
+    program = start_command("logs curve {option}")
+    wait(500ms)
+    for _ in 0..2 {
+      // Neither change has an event, so only a rescan can find them.
+      main_host().edit_disk(disk => { disk.files["logs/us/1.log"] = [] })
+      remove_file("curve")
+      wait(interval - 1s)
+      expect read_file("curve") is none
+      wait(1s)
+      expect read_file("curve") == "{header}0.1,0.1,0.000000000,1,1\n0.2,0.2,1.000000000,1,1\n"
+    }
+
+    expect program.stderr().count("scanned reason=schedule") == 2
+  })
+}
+
+test "a rescan interval has to be a time above zero" with scenarios {
+  with_logs(() => {
+    expect run_command("logs curve --rescan-every {each("0s", "-1s", "often")}").exit_code == 2
+    expect read_file("curve") is none
   })
 }
 

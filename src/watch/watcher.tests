@@ -133,6 +133,16 @@ test "a change that has no event is found by the next scheduled rescan" {
   })
 }
 
+test "a rescan puts back a curve that someone removed or changed" {
+  is_removed = each(true, false)
+  are_events_lost = each(true, false)
+  while_watching(() => {
+    if is_removed { io.remove("curve") } else { io.save("curve", "edited\nby hand\n") }
+    if are_events_lost { Watch.emit(-1, :events_lost, false, 0, []) }
+    expect curve_after(if are_events_lost { 100ms } else { 10m }) == merged
+  })
+}
+
 test "a tree that goes away is followed again when it's back" {
   while_watching(() => {
     io.rename("logs", "aside")
