@@ -1,4 +1,5 @@
 import random
+import sim
 import ./model { Sample }
 import ./points { Exact, Outcome, Point, Weight }
 
@@ -76,4 +77,24 @@ test "scores that arrive in order don't make the tree deep" {
   direction = each(1, -1)
   for score in 0..4096 { fit.apply([Entry.adding(point(score * direction, 1))]) }
   expect fit.root.depth() <= 16
+}
+
+// Pooling, joining, rebuilding and copying all allocate, so this measures the work without a clock.
+fn work_to_add_and_withdraw(history_size: Int) -> Int {
+  var fit = Fit.new()
+  fit.apply(List.filled_by(history_size, at => {
+    Entry.adding(point(2 * at, if at % 10 < at * 10 / history_size { 1 } else { 0 }))
+  }))
+
+  sim.bytes_allocated(() => {
+    for at in 0..8 {
+      extra = point(at * history_size / 4 + 1, 1)
+      fit.apply([Entry.adding(extra)])
+      fit.apply([Entry.withdrawing(extra)])
+    }
+  })
+}
+
+test "with 64 times the history, a change takes less than twice the work" {
+  expect work_to_add_and_withdraw(1 << 15) < 2 * work_to_add_and_withdraw(1 << 9)
 }

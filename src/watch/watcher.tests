@@ -53,6 +53,25 @@ test "an append is folded in without a rescan" {
   })
 }
 
+fn bytes_read() -> Int {
+  Disk.read_at_yielding.calls.sum(call => if call.result is some(:ok(count)) { count } else { 0 })
+}
+
+test "a change to one log reads no other, and lists no folder" {
+  is_append = each(true, false)
+  while_watching(() => {
+    (bytes_before, listings_before) = (bytes_read(), FileInfo.read_folder.calls.size)
+    expect bytes_before > 0 and listings_before > 0
+
+    log = io.open_to_write("logs/eu/a.csv")
+    if is_append { log.add("4,1,1\n") } else { log.write_at(0, "0") }
+    _ = tasks.sleep(1m)  // This takes in the retries too, which have nothing to do.
+    expect bytes_read() - bytes_before <= if is_append { log.size() } else { 2 * log.size() }
+    expect FileInfo.read_folder.calls.size == listings_before
+    expect rows("curve") != merged
+  })
+}
+
 // Each line adds a point to the last block, 10 ms after the one before.
 fn write_without_pause(line_count: Int, after_each: fn(Int) fails io.Error) {
   log = io.open_to_write("logs/eu/a.csv")
