@@ -6,6 +6,7 @@ import logging
 import sorted { SortedMap }
 import system { FsError }
 import xxh
+import /src/fit/feed { Feed }
 import /src/fit/tallies { Entry }
 import ./contents { Contents }
 import ./listing { Tree }
@@ -42,20 +43,20 @@ pub fn Ledger.summary(self) -> Summary {
   summary
 }
 
-// Looks again at everything at or below `paths`, and reports each point that has come or gone. It
-// goes only by what it finds, so it needn't know what happened there, or in what order.
-pub fn Ledger.reconcile(edit self, paths: [Text], report: fn(Entry)) {
+// Looks again at everything at or below `paths`, and feeds the fit each point that has come or
+// gone. It goes only by what it finds, so it needn't know what happened there, or in what order.
+pub fn Ledger.reconcile(edit self, paths: [Text], edit feed: Feed) {
   var found = @tree.find_logs(paths)
   for name in @logs_within(paths) {
     if found.logs.has(name) { continue }
     is_hidden_by_failure = found.failures.any((path, _) => listing.is_within(name, path))
-    @withdraw(name, if is_hidden_by_failure { :unreadable } else { :removed }, report)
+    @withdraw(name, if is_hidden_by_failure { :unreadable } else { :removed }, edit feed)
   }
 
   for name in found.logs {
-    @follow(name, report) catch e {
+    @follow(name, edit feed) catch e {
       is_gone = listing.means_gone(e.reason)
-      @withdraw(name, if is_gone { :removed } else { :unreadable }, report)
+      @withdraw(name, if is_gone { :removed } else { :unreadable }, edit feed)
       if not is_gone { found.failures[name] = e.reason }
     }
   }
@@ -86,13 +87,13 @@ fn Ledger.record_failures(edit self, paths: [Text], failures: Map<Text, FsError>
   for path, reason in failures { @unreadable[path] = reason }
 }
 
-fn Ledger.follow(edit self, name: Str, report: fn(Entry)) {
+fn Ledger.follow(edit self, name: Str, edit feed: Feed) {
   file = @tree.open(name)
   if @logs.get(name) is some(known) and rewrite_of(file, known) is some(reason) {
-    @withdraw(name, reason, report)
+    @withdraw(name, reason, edit feed)
   }
 
-  read_rest(file, name, edit @logs.get_or_insert(name, Contents.new()), report)
+  read_rest(file, name, edit @logs.get_or_insert(name, Contents.new()), edit feed)
 }
 
 // Returns none if the file still begins with all that was read from it. Nothing short of reading it
@@ -105,7 +106,7 @@ fn rewrite_of(file: io.File, known: Contents) -> Withdrawal? {
   if hash.digest() == known.checksum() { none } else { :replaced }
 }
 
-fn read_rest(file: io.File, name: Str, edit log: Contents, report: fn(Entry)) {
+fn read_rest(file: io.File, name: Str, edit log: Contents, edit feed: Feed) {
   var malformed_count = 0
   each_chunk(file, log.size, file.size(), chunk => {
     first_new = log.points.size
@@ -120,7 +121,7 @@ fn read_rest(file: io.File, name: Str, edit log: Contents, report: fn(Entry)) {
       }
     })
 
-    for point in log.points[first_new..] { report(Entry.adding(point)) }
+    for point in log.points[first_new..] { feed.add(Entry.adding(point)) }
   })
 
   if malformed_count > max_lines_named {
@@ -141,9 +142,9 @@ fn each_chunk(file: io.File, from: Size, to: Size, handle: fn([u8])) {
   }
 }
 
-fn Ledger.withdraw(edit self, name: Str, reason: Withdrawal, report: fn(Entry)) {
+fn Ledger.withdraw(edit self, name: Str, reason: Withdrawal, edit feed: Feed) {
   log = @logs.remove(name) else return
-  for point in log.points { report(Entry.withdrawing(point)) }
+  for point in log.points { feed.add(Entry.withdrawing(point)) }
   logging.info("withdrew file", [
     ("file", "{name}"),
     ("reason", "{reason}"),

@@ -1,5 +1,6 @@
 import file_details
 import system { FakeDisk, FakeLog }
+import /src/fit/fit { Fit }
 import /src/fit/points
 
 with Fs, Disk, FileInfo, FileControl = FakeDisk.new(), Log = FakeLog.new()
@@ -13,8 +14,9 @@ fn Follower.new() -> Follower {
 
 // Returns the number of changes that were reported.
 fn Follower.look_at(edit self, path: Str) -> Int {
-  var changes = List<Entry>()
-  @ledger.reconcile([path], change => changes.push(change))
+  var feed = Feed.new(Fit.new())
+  @ledger.reconcile([path], edit feed)
+  changes = feed.batch
   for change in changes {
     score = points.value_of(change.score)
     if change.tally.points > 0 {

@@ -3,14 +3,11 @@ pub module
 
 import io
 import logging
+import /src/fit/feed { Feed }
 import /src/fit/fit { Fit }
-import /src/fit/tallies { Entry }
 import /src/logs/ledger { Ledger }
 import /src/logs/listing { Tree }
 import ./curve
-
-// Changes are applied in batches, so that a branch of the fit isn't joined again for each one.
-const batch_size = 1 << 20
 
 pub type Calibration { ledger: Ledger, fit: Fit, output: Path, is_published: Bool = false }
 
@@ -22,14 +19,10 @@ pub fn Calibration.unreadable_paths(self) -> List<Text> { @ledger.unreadable_pat
 
 // Brings the fit up to date with everything at or below `paths`.
 pub fn Calibration.refresh(edit self, paths: [Text]) {
-  var batch = List<Entry>()
-  @ledger.reconcile(paths, change => {
-    @is_published = false
-    batch.push(change)
-    if batch.size == batch_size { @fit.apply(replace(edit batch, [])) }
-  })
-
-  @fit.apply(batch)
+  var feed = Feed.new(replace(edit @fit, Fit.new()))
+  @ledger.reconcile(paths, edit feed)
+  if feed.has_changes { @is_published = false }
+  @fit = feed.finish()
 }
 
 // Refreshes the whole tree. The curve is then saved again, in case someone has changed its file.
