@@ -2,7 +2,8 @@
 pub module
 
 import ./fit { Fit }
-import ./tallies { Entry }
+import ./points { Point }
+import ./tallies { Entry, Measure, point_total, share, total }
 
 const batch_size = 1 << 20
 
@@ -12,9 +13,50 @@ pub type Feed {
   pub readonly has_changes: Bool = false,
 }
 
-pub fn Feed.new(take fit: Fit) -> Feed { Feed { fit } }
+// What the fit will hold once the batch is applied.
+pub spec fn Feed.total(self, measure: Measure) -> Int {
+  total(@fit.entries(), measure) + total(@batch, measure)
+}
 
-pub fn Feed.add(edit self, change: Entry) {
+pub fn Feed.new(take fit: Fit) -> Feed {
+  claim every measure: Measure { result.total(measure) == total((old fit).entries(), measure) }
+
+  Feed { fit }
+}
+
+pub fn Feed.add(edit self, points: [Point]) {
+  claim every measure: Measure {
+    @total(measure) == (old self).total(measure) + point_total(points, measure)
+  }
+
+  for at, point in points {
+    invariant every measure: Measure {
+      @total(measure) == (old self).total(measure) + point_total(points[..at], measure)
+    }
+
+    @push(Entry.adding(point))
+  }
+}
+
+pub fn Feed.withdraw(edit self, points: [Point]) {
+  claim every measure: Measure {
+    @total(measure) == (old self).total(measure) - point_total(points, measure)
+  }
+
+  for at, point in points {
+    invariant every measure: Measure {
+      @total(measure) == (old self).total(measure) - point_total(points[..at], measure)
+    }
+
+    @push(Entry.withdrawing(point))
+  }
+}
+
+fn Feed.push(edit self, change: Entry) {
+  claim every measure: Measure {
+    @total(measure) == (old self).total(measure) + share(change, measure)
+  }
+
   @has_changes = true
   @batch.push(change)
   if @batch.size == batch_size { @fit.apply(replace(edit @batch, [])) }
@@ -22,6 +64,10 @@ pub fn Feed.add(edit self, change: Entry) {
 
 // Returns the fit, with every change applied.
 pub fn Feed.finish(take self) -> Fit {
+  claim every measure: Measure {
+    total(result.entries(), measure) == (old self).total(measure)
+  }
+
   @fit.apply(take @batch)
   take @fit
 }

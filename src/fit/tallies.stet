@@ -29,6 +29,19 @@ pub spec fn total(entries: [Entry], measure: Measure) -> Int {
   entries.sum(entry => share(entry, measure))
 }
 
+pub spec fn point_share(point: Point, measure: Measure) -> Int {
+  if not (measure.low <= point.score <= measure.high) { return 0 }
+  match measure.part {
+    :points => 1
+    :weight => point.weight.units
+    :hits => point.weight.units * point.outcome.units
+  }
+}
+
+pub spec fn point_total(points: [Point], measure: Measure) -> Int {
+  points.sum(point => point_share(point, measure))
+}
+
 pub spec fn scores_rise(entries: [Entry]) -> Bool {
   every j in 0..entries.size {
     every i in 0..j { entries[i].score < entries[j].score }

@@ -28,6 +28,8 @@ internal fn Contents.has_unfinished_line(self) -> Bool {
 
 // Takes the file's next bytes, which may begin and end partway through a line.
 internal fn Contents.add(edit self, bytes: [u8], on_malformed: fn(Malformed)) {
+  claim (old @points).is_prefix_of(@points)
+
   @size += bytes.size
   @hash.add(bytes)
   var rest = bytes

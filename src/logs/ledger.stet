@@ -7,7 +7,7 @@ import sorted { SortedMap }
 import system { FsError }
 import xxh
 import /src/fit/feed { Feed }
-import /src/fit/tallies { Entry }
+import /src/fit/tallies { Measure, point_total }
 import ./contents { Contents }
 import ./listing { Tree }
 
@@ -22,12 +22,29 @@ pub type Ledger {
   logs: SortedMap<Text, Contents> = SortedMap.new(),
   unreadable: Map<Text, FsError> = Map(),
 }
+  claim @logs.is_valid()
 
 pub data Summary { logs: Int, points: Int, unfinished_lines: Int, unreadable: Int }
 
 type Withdrawal = removed | truncated | replaced | unreadable
 
-pub fn Ledger.new(take tree: Tree) -> Ledger { Ledger { tree } }
+// A total over all the points that are remembered.
+pub spec fn Ledger.total(self, measure: Measure) -> Int {
+  @logs.entries().sum(entry => point_total(entry.value.points, measure))
+}
+
+// Whether the fit was fed just what the ledger came to remember, less just what it forgot.
+pub spec fn is_in_step(was: Ledger, now: Ledger, feed_was: Feed, feed_now: Feed) -> Bool {
+  every measure: Measure {
+    feed_now.total(measure) - feed_was.total(measure) == now.total(measure) - was.total(measure)
+  }
+}
+
+pub fn Ledger.new(take tree: Tree) -> Ledger {
+  claim every measure: Measure { result.total(measure) == 0 }
+
+  Ledger { tree }
+}
 
 // Returns the logs and folders that couldn't be read when they were last tried.
 pub fn Ledger.unreadable_paths(self) -> List<Text> { @unreadable.keys() }
@@ -46,6 +63,8 @@ pub fn Ledger.summary(self) -> Summary {
 // Looks again at everything at or below `paths`, and feeds the fit each point that has come or
 // gone. It goes only by what it finds, so it needn't know what happened there, or in what order.
 pub fn Ledger.reconcile(edit self, paths: [Text], edit feed: Feed) {
+  claim is_in_step(old self, self, old feed, feed)
+
   var found = @tree.find_logs(paths)
   for name in @logs_within(paths) {
     if found.logs.has(name) { continue }
@@ -88,12 +107,29 @@ fn Ledger.record_failures(edit self, paths: [Text], failures: Map<Text, FsError>
 }
 
 fn Ledger.follow(edit self, name: Str, edit feed: Feed) {
+  claim is_in_step(old self, self, old feed, feed)
+
   file = @tree.open(name)
   if @logs.get(name) is some(known) and rewrite_of(file, known) is some(reason) {
     @withdraw(name, reason, edit feed)
   }
 
-  read_rest(file, name, edit @logs.get_or_insert(name, Contents.new()), edit feed)
+  var log = @logs.remove(name) else Contents.new()
+  read_rest(file, name, edit log, edit feed) catch e {
+    @remember(name, log)  // The fit has been given what was read before the failure.
+    fail e
+  }
+
+  @remember(name, log)
+}
+
+fn Ledger.remember(edit self, name: Str, take log: Contents) {
+  proved require not @logs.has(name)
+  claim every measure: Measure {
+    @total(measure) == (old self).total(measure) + point_total((old log).points, measure)
+  }
+
+  _ = @logs.put(name, log)
 }
 
 // Returns none if the file still begins with all that was read from it. Nothing short of reading it
@@ -107,8 +143,18 @@ fn rewrite_of(file: io.File, known: Contents) -> Withdrawal? {
 }
 
 fn read_rest(file: io.File, name: Str, edit log: Contents, edit feed: Feed) {
+  claim every measure: Measure {
+    feed.total(measure) - (old feed).total(measure)
+      == point_total(log.points, measure) - point_total((old log).points, measure)
+  }
+
   var malformed_count = 0
   each_chunk(file, log.size, file.size(), chunk => {
+    invariant every measure: Measure {
+      feed.total(measure) - (old feed).total(measure)
+        == point_total(log.points, measure) - point_total((old log).points, measure)
+    }
+
     first_new = log.points.size
     log.add(chunk, line => {
       malformed_count += 1
@@ -121,7 +167,7 @@ fn read_rest(file: io.File, name: Str, edit log: Contents, edit feed: Feed) {
       }
     })
 
-    for point in log.points[first_new..] { feed.add(Entry.adding(point)) }
+    feed.add(log.points[first_new..])
   })
 
   if malformed_count > max_lines_named {
@@ -143,8 +189,16 @@ fn each_chunk(file: io.File, from: Size, to: Size, handle: fn([u8])) {
 }
 
 fn Ledger.withdraw(edit self, name: Str, reason: Withdrawal, edit feed: Feed) {
+  claim is_in_step(old self, self, old feed, feed)
+  claim not @logs.has(name)
+  claim if (old @logs).get(name) is some(log) {
+    every measure: Measure {
+      feed.total(measure) == (old feed).total(measure) - point_total(log.points, measure)
+    }
+  }
+
   log = @logs.remove(name) else return
-  for point in log.points { feed.add(Entry.withdrawing(point)) }
+  feed.withdraw(log.points)
   logging.info("withdrew file", [
     ("file", "{name}"),
     ("reason", "{reason}"),

@@ -5,11 +5,14 @@ import io
 import logging
 import /src/fit/feed { Feed }
 import /src/fit/fit { Fit }
+import /src/fit/tallies { Measure, total }
 import /src/logs/ledger { Ledger }
 import /src/logs/listing { Tree }
 import ./curve
 
 pub type Calibration { ledger: Ledger, fit: Fit, output: Path, is_published: Bool = false }
+  // The fit holds just the points that the ledger remembers.
+  claim every measure: Measure { total(@fit.entries(), measure) == @ledger.total(measure) }
 
 pub fn Calibration.new(take tree: Tree, output: Path) -> Calibration {
   Calibration { ledger: Ledger.new(tree), fit: Fit.new(), output }
