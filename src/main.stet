@@ -7,6 +7,9 @@ import ./logs/listing { Tree }
 import ./watch/calibration { Calibration }
 import ./watch/watcher
 
+// Saving the curve is the only way in which any file is changed.
+claim never uses files except [files.read, Calibration.publish]
+
 // Keeps a calibration curve current with a tree of prediction logs.
 data Options {
   logs: cli.File,                // the folder of logs

@@ -11,7 +11,11 @@ pub type Feed {
   fit: Fit,
   pub readonly batch: List<Entry> = [],
   pub readonly has_changes: Bool = false,
+  pub readonly first_entries: ProofOnly<List<Entry>>,
 }
+  claim if not @has_changes {
+    every measure: Measure { @total(measure) == total(@first_entries, measure) }
+  }
 
 // What the fit will hold once the batch is applied.
 pub spec fn Feed.total(self, measure: Measure) -> Int {
@@ -20,8 +24,9 @@ pub spec fn Feed.total(self, measure: Measure) -> Int {
 
 pub fn Feed.new(take fit: Fit) -> Feed {
   claim every measure: Measure { result.total(measure) == total((old fit).entries(), measure) }
+  claim result.first_entries == (old fit).entries()
 
-  Feed { fit }
+  Feed { first_entries: proof_only(fit.entries()), fit }
 }
 
 pub fn Feed.add(edit self, points: [Point]) {
