@@ -3,6 +3,8 @@ import xxh
 import /src/fit/points { Point }
 import ./lines { Problem }
 
+part proofs/contents
+
 // Without a limit, the hole that a writer leaves in a truncated file would be held in memory.
 const max_line_bytes = 65_536
 
@@ -13,11 +15,44 @@ internal type Contents {
   line_count: Size = 0,
   // The bytes since the last newline, or none if there have been too many.
   unfinished: List<u8>? = List<u8>(),
+  // All that has been read.
+  internal readonly bytes: ProofOnly<List<u8>> = proof_only([]),
 }
+  claim @size == @bytes.size and @points == points_in(@bytes)
+  claim holds_line(@unfinished, last_line(@bytes))
 
 internal data Malformed { line_number: Size, problem: Problem }
 
-internal fn Contents.new() -> Contents { Contents {} }
+// The points of a log that holds `bytes`. A line counts at its newline.
+internal spec fn points_in(bytes: [u8]) -> [Point] {
+  last = bytes.last() else return []
+  before = bytes[..bytes.size - 1]
+  if last == '\n' { points_in(before) + points_on(last_line(before)) } else { points_in(before) }
+}
+
+// The bytes after the last newline.
+spec fn last_line(bytes: [u8]) -> [u8] {
+  last = bytes.last() else return []
+  if last == '\n' { [] } else { last_line(bytes[..bytes.size - 1]) + [last] }
+}
+
+spec fn points_on(line: [u8]) -> [Point] {
+  if line.size <= 64 * 1024 and lines.parse(line) returns some(point) { [point] } else { [] }
+}
+
+spec fn holds_line(unfinished: List<u8>?, line: [u8]) -> Bool {
+  if line.size <= 64 * 1024 {
+    unfinished is some(held) and held == line
+  } else {
+    unfinished is none
+  }
+}
+
+internal fn Contents.new() -> Contents {
+  claim result.bytes.size == 0
+
+  Contents {}
+}
 
 // Returns the XXH64 hash of the `size` bytes that have been read.
 internal fn Contents.checksum(self) -> u64 { @hash.digest() }
@@ -28,32 +63,46 @@ internal fn Contents.has_unfinished_line(self) -> Bool {
 
 // Takes the file's next bytes, which may begin and end partway through a line.
 internal fn Contents.add(edit self, bytes: [u8], on_malformed: fn(Malformed)) {
+  claim @bytes == old @bytes + bytes
   claim (old @points).is_prefix_of(@points)
 
   @size += bytes.size
   @hash.add(bytes)
   var rest = bytes
+  spec var done = @bytes
   while rest.find('\n') is some(end) {
-    @extend_line(rest[..end])
-    @finish_line() catch problem {
+    invariant done + rest == old @bytes + bytes
+    invariant @points == points_in(done) and holds_line(@unfinished, last_line(done))
+    invariant (old @points).is_prefix_of(@points)
+
+    proof line_ends(done, rest[..end])
+    spec line = last_line(done) + rest[..end]
+    extend_line(edit @unfinished, rest[..end])
+    prove holds_line(@unfinished, line)
+    @line_count += 1
+    point = finish_line(edit @unfinished) catch problem {
       on_malformed(Malformed { line_number: @line_count, problem })
+      none
     }
 
+    if point is some(found) { @points.push(found) }
+    spec done = done + rest[..end] + ['\n']
     rest = rest[end + 1..]
   }
 
-  @extend_line(rest)
+  proof line_goes_on(done, rest)
+  extend_line(edit @unfinished, rest)
+  @bytes = proof_only(@bytes + bytes)
 }
 
-fn Contents.extend_line(edit self, bytes: [u8]) {
-  edit line = @unfinished else return
-  if line.size + bytes.size <= max_line_bytes { line.extend(bytes) } else { @unfinished = none }
+fn extend_line(edit unfinished: List<u8>?, bytes: [u8]) {
+  edit line = unfinished else return
+  if line.size + bytes.size <= max_line_bytes { line.extend(bytes) } else { unfinished = none }
 }
 
-fn Contents.finish_line(edit self) {
-  @line_count += 1
-  edit line = @unfinished else {
-    @unfinished = List<u8>()
+fn finish_line(edit unfinished: List<u8>?) -> Point? {
+  edit line = unfinished else {
+    unfinished = List<u8>()
     fail Problem.too_long
   }
 
@@ -63,5 +112,5 @@ fn Contents.finish_line(edit self) {
   }
 
   line.clear()
-  if point is some(found) { @points.push(found) }
+  point
 }

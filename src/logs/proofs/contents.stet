@@ -1,0 +1,18 @@
+// Why a log can be read in pieces.
+part of contents
+
+proof fn line_goes_on(done: [u8], more: [u8]) {
+  require not more.has('\n')
+  claim last_line(done + more) == last_line(done) + more
+  claim points_in(done + more) == points_in(done)
+
+  if more.size > 0 { line_goes_on(done, more[..more.size - 1]) }
+}
+
+proof fn line_ends(done: [u8], more: [u8]) {
+  require not more.has('\n')
+  claim last_line(done + more + ['\n']).size == 0
+  claim points_in(done + more + ['\n']) == points_in(done) + points_on(last_line(done) + more)
+
+  line_goes_on(done, more)
+}
