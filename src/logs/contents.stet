@@ -20,6 +20,7 @@ internal type Contents {
 }
   claim @size == @bytes.size and @points == points_in(@bytes)
   claim holds_line(@unfinished, last_line(@bytes))
+  claim has_hashed(@hash, @bytes)
 
 internal data Malformed { line_number: Size, problem: Problem }
 
@@ -48,6 +49,10 @@ spec fn holds_line(unfinished: List<u8>?, line: [u8]) -> Bool {
   }
 }
 
+internal spec fn has_hashed(hash: xxh.Xxh64, bytes: [u8]) -> Bool {
+  hash.is_after_add(xxh.Xxh64.new(), bytes)
+}
+
 internal fn Contents.new() -> Contents {
   claim result.bytes.size == 0
 
@@ -55,7 +60,12 @@ internal fn Contents.new() -> Contents {
 }
 
 // Returns the XXH64 hash of the `size` bytes that have been read.
-internal fn Contents.checksum(self) -> u64 { @hash.digest() }
+internal fn Contents.checksum(self) -> u64 {
+  claim result == xxh.xxh64_spec(@bytes, 0)
+
+  proof digest_is_right(@hash, @bytes)
+  @hash.digest()
+}
 
 internal fn Contents.has_unfinished_line(self) -> Bool {
   not (@unfinished is some(bytes) and bytes.is_empty())
@@ -68,6 +78,7 @@ internal fn Contents.add(edit self, bytes: [u8], on_malformed: fn(Malformed)) {
 
   @size += bytes.size
   @hash.add(bytes)
+  proof xxh.adds_join64(xxh.Xxh64.new(), old @hash, @hash, old @bytes, bytes)
   var rest = bytes
   spec var done = @bytes
   while rest.find('\n') is some(end) {

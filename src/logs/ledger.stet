@@ -40,6 +40,17 @@ pub spec fn is_in_step(was: Ledger, now: Ledger, feed_was: Feed, feed_now: Feed)
   }
 }
 
+// Whether `now` begins with bytes that have the size and the checksum of `was`.
+spec fn seems_appended(was: [u8], now: [u8]) -> Bool {
+  was.size <= now.size and xxh.xxh64_spec(now[..was.size], 0) == xxh.xxh64_spec(was, 0)
+}
+
+spec fn Ledger.is_fooled_by(self, name: Str, bytes: [u8]) -> Bool {
+  @logs.get(name) is some(log)
+    and seems_appended(log.bytes, bytes)
+    and not log.bytes.is_prefix_of(bytes)
+}
+
 pub fn Ledger.new(take tree: Tree) -> Ledger {
   claim every measure: Measure { result.total(measure) == 0 }
 
@@ -73,7 +84,7 @@ pub fn Ledger.reconcile(edit self, paths: [Text], edit feed: Feed) {
   }
 
   for name in found.logs {
-    @follow(name, edit feed) catch e {
+    @follow(name, @tree.open(name), edit feed) catch e {
       is_gone = listing.means_gone(e.reason)
       @withdraw(name, if is_gone { :removed } else { :unreadable }, edit feed)
       if not is_gone { found.failures[name] = e.reason }
@@ -106,10 +117,18 @@ fn Ledger.record_failures(edit self, paths: [Text], failures: Map<Text, FsError>
   for path, reason in failures { @unreadable[path] = reason }
 }
 
-fn Ledger.follow(edit self, name: Str, edit feed: Feed) {
+fn Ledger.follow(edit self, name: Str, file: io.File, edit feed: Feed) {
   claim is_in_step(old self, self, old feed, feed)
+  claim never uses files except [files.read]
 
-  file = @tree.open(name)
+  // If the file holds still while it's read, its points are all that's remembered of it, whatever
+  // it held before. The exception is a rewrite that has the same checksum.
+  claim every bytes: List<u8> {
+    if succeeds and io.holds(file.name, bytes) and not (old self).is_fooled_by(name, bytes) {
+      @logs.get(name) is some(log) and log.points == contents.points_in(bytes)
+    }
+  }
+
   if @logs.get(name) is some(known) and rewrite_of(file, known) is some(reason) {
     @withdraw(name, reason, edit feed)
   }
@@ -125,6 +144,7 @@ fn Ledger.follow(edit self, name: Str, edit feed: Feed) {
 
 fn Ledger.remember(edit self, name: Str, take log: Contents) {
   proved require not @logs.has(name)
+  claim @logs.get(name) is some(kept) and identical(kept, old log)
   claim every measure: Measure {
     @total(measure) == (old self).total(measure) + point_total((old log).points, measure)
   }
@@ -136,27 +156,76 @@ fn Ledger.remember(edit self, name: Str, take log: Contents) {
 // shows that: a file that's rewritten in place keeps its inode, and may keep its time or have
 // grown.
 fn rewrite_of(file: io.File, known: Contents) -> Withdrawal? {
+  claim every bytes: List<u8> {
+    if succeeds and io.holds(file.name, bytes) {
+      (result is none) == seems_appended(known.bytes, bytes)
+    }
+  }
+
   if file.size() < known.size { return :truncated }
-  var hash = xxh.Xxh64.new()
-  each_chunk(file, 0, known.size, chunk => hash.add(chunk))
-  if hash.digest() == known.checksum() { none } else { :replaced }
+  if checksum_of_start(file, known.size) == known.checksum() { none } else { :replaced }
+}
+
+// This and `read_rest` stop early if the file is truncated meanwhile. That change has an event of
+// its own, and a log's checksum then covers just the bytes that were really read.
+fn checksum_of_start(file: io.File, size: Size) -> u64 {
+  claim every bytes: List<u8> {
+    if succeeds and io.holds(file.name, bytes) and size <= bytes.size {
+      result == xxh.xxh64_spec(bytes[..size], 0)
+    }
+  }
+
+  var hash = xxh.Xxh64.new(), buffer = List.filled(chunk_bytes, u8(0)), at = 0
+  spec var hashed: List<u8> = []
+  while at < size {
+    invariant contents.has_hashed(hash, hashed) and hashed.size == at and at <= size
+    invariant every bytes: List<u8> {
+      if io.holds(file.name, bytes) { hashed.is_prefix_of(bytes) }
+    }
+
+    count = file.read_at(at, edit buffer[..min(chunk_bytes, size - at)])
+    if count == 0 { break }
+    spec before = hash
+    hash.add(buffer[..count])
+    proof xxh.adds_join64(xxh.Xxh64.new(), before, hash, hashed, buffer[..count])
+    spec hashed = hashed + buffer[..count]
+    at += count
+  }
+
+  proof contents.digest_is_right(hash, hashed)
+  hash.digest()
 }
 
 fn read_rest(file: io.File, name: Str, edit log: Contents, edit feed: Feed) {
+  claim every bytes: List<u8> {
+    if succeeds and io.holds(file.name, bytes) and (old log).bytes.is_prefix_of(bytes) {
+      log.bytes == bytes
+    }
+  }
+
   claim every measure: Measure {
     feed.total(measure) - (old feed).total(measure)
       == point_total(log.points, measure) - point_total((old log).points, measure)
   }
 
-  var malformed_count = 0
-  each_chunk(file, log.size, file.size(), chunk => {
+  end = file.size()
+  var buffer = List.filled(chunk_bytes, u8(0)), malformed_count = 0
+  while log.size < end {
+    invariant every bytes: List<u8> {
+      if io.holds(file.name, bytes) and (old log).bytes.is_prefix_of(bytes) {
+        log.bytes.is_prefix_of(bytes) and end == bytes.size
+      }
+    }
+
     invariant every measure: Measure {
       feed.total(measure) - (old feed).total(measure)
         == point_total(log.points, measure) - point_total((old log).points, measure)
     }
 
+    count = file.read_at(log.size, edit buffer[..min(chunk_bytes, end - log.size)])
+    if count == 0 { break }
     first_new = log.points.size
-    log.add(chunk, line => {
+    log.add(buffer[..count], line => {
       malformed_count += 1
       if malformed_count <= max_lines_named {
         logging.warn("malformed line", [
@@ -168,23 +237,11 @@ fn read_rest(file: io.File, name: Str, edit log: Contents, edit feed: Feed) {
     })
 
     feed.add(log.points[first_new..])
-  })
+  }
 
   if malformed_count > max_lines_named {
     unnamed = malformed_count - max_lines_named
     logging.warn("more malformed lines", [("file", "{name}"), ("count", "{unnamed}")])
-  }
-}
-
-// Stops early if the file is truncated meanwhile. That change has an event of its own, and the
-// checksum then covers just the bytes that were really read.
-fn each_chunk(file: io.File, from: Size, to: Size, handle: fn([u8])) {
-  var buffer = List.filled(chunk_bytes, u8(0)), at: Int = from
-  while at < to {
-    count = file.read_at(at, edit buffer[..min(chunk_bytes, to - at)])
-    if count == 0 { return }
-    handle(buffer[..count])
-    at += count
   }
 }
 
