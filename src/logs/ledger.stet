@@ -11,6 +11,8 @@ import /src/fit/tallies { Measure, point_total }
 import ./contents { Contents }
 import ./listing { Tree }
 
+part proofs/ledger
+
 const chunk_bytes = 1 << 16
 
 // One read of a file names this many malformed lines, and then only counts them.
@@ -51,6 +53,25 @@ spec fn Ledger.is_fooled_by(self, name: Str, bytes: [u8]) -> Bool {
     and not log.bytes.is_prefix_of(bytes)
 }
 
+spec fn is_among(name: Str, paths: [Text]) -> Bool {
+  any path in paths { listing.lies_within(name, path) }
+}
+
+spec fn was_followed(name: Str) -> Bool {
+  any Ledger.follow(_, followed, _, _) returned _ { followed == name }
+}
+
+spec fn has_failed(name: Str) -> Bool {
+  (any Tree.open(_, opened) failed _ { opened == name })
+    or (any Ledger.follow(_, followed, _, _) failed _ { followed == name })
+}
+
+spec fn is_same_but_for(name: Str, was: Ledger, now: Ledger) -> Bool {
+  every other: Text {
+    other == name or identical(now.logs.get(other), was.logs.get(other))
+  }
+}
+
 pub fn Ledger.new(take tree: Tree) -> Ledger {
   claim every measure: Measure { result.total(measure) == 0 }
 
@@ -76,14 +97,40 @@ pub fn Ledger.summary(self) -> Summary {
 pub fn Ledger.reconcile(edit self, paths: [Text], edit feed: Feed) {
   claim is_in_step(old self, self, old feed, feed)
 
+  // Nothing at or below `paths` is kept unless its file has just been read, without a failure.
+  claim every name: Text {
+    if is_among(name, paths) and @logs.has(name) { was_followed(name) }
+  }
+
+  // Each log that the listing has is read and kept, unless opening or reading it fails.
+  claim any Tree.find_logs(_, asked) returned listed {
+    asked == paths
+      and every name in listed.logs { was_followed(name) and @logs.has(name) or has_failed(name) }
+  }
+
   var found = @tree.find_logs(paths)
-  for name in @logs_within(paths) {
+  known = @logs_within(paths)
+  for name in known {
+    invariant is_in_step(old self, self, old feed, feed)
+    invariant every other: Text {
+      if is_among(other, paths) and @logs.has(other) { _rest.has(other) or found.logs.has(other) }
+    }
+
     if found.logs.has(name) { continue }
     is_hidden_by_failure = found.failures.any((path, _) => listing.is_within(name, path))
     @withdraw(name, if is_hidden_by_failure { :unreadable } else { :removed }, edit feed)
   }
 
   for name in found.logs {
+    invariant is_in_step(old self, self, old feed, feed)
+    invariant every other: Text {
+      if is_among(other, paths) and @logs.has(other) { _rest.has(other) or was_followed(other) }
+    }
+
+    invariant every other in found.logs {
+      _rest.has(other) or was_followed(other) and @logs.has(other) or has_failed(other)
+    }
+
     @follow(name, @tree.open(name), edit feed) catch e {
       is_gone = listing.means_gone(e.reason)
       @withdraw(name, if is_gone { :removed } else { :unreadable }, edit feed)
@@ -95,10 +142,39 @@ pub fn Ledger.reconcile(edit self, paths: [Text], edit feed: Feed) {
 }
 
 fn Ledger.logs_within(self, paths: [Text]) -> Set<Text> {
+  claim every name: Text {
+    if is_among(name, paths) and @logs.has(name) { result.has(name) }
+  }
+
   var names = Set<Text>()
-  for path in paths {
-    for (name, _) in sorted.with_prefix(@logs.iter(), path).pairs() {
-      if listing.is_within(name, path) { names.add(name) }
+  for at, path in paths {
+    invariant every name: Text {
+      if is_among(name, paths[..at]) and @logs.has(name) { names.has(name) }
+    }
+
+    prove every name: Text {
+      if listing.lies_within(name, path) and @logs.has(name) {
+        has_name(sorted.entries_with_prefix(@logs.entries(), path), name)
+      }
+    } by {
+      if listing.lies_within(name, path) and @logs.has(name) {
+        prefix_finds(@logs.entries(), path, name)
+      }
+    }
+
+    for entry in sorted.with_prefix(@logs.iter(), path) {
+      invariant _rest.is_valid() and not _rest.is_reversed()
+      invariant every name: Text {
+        if is_among(name, paths[..at]) and @logs.has(name) { names.has(name) }
+      }
+
+      invariant every name: Text {
+        if listing.lies_within(name, path) and @logs.has(name) {
+          names.has(name) or has_name(_rest.entries(), name)
+        }
+      }
+
+      if listing.is_within(entry.key, path) { names.add(entry.key) }
     }
   }
 
@@ -119,6 +195,8 @@ fn Ledger.record_failures(edit self, paths: [Text], failures: Map<Text, FsError>
 
 fn Ledger.follow(edit self, name: Str, file: io.File, edit feed: Feed) {
   claim is_in_step(old self, self, old feed, feed)
+  claim is_same_but_for(name, old self, self)
+  claim @logs.has(name) or fails
   claim never uses files except [files.read]
 
   // If the file holds still while it's read, its points are all that's remembered of it, whatever
@@ -144,6 +222,7 @@ fn Ledger.follow(edit self, name: Str, file: io.File, edit feed: Feed) {
 
 fn Ledger.remember(edit self, name: Str, take log: Contents) {
   proved require not @logs.has(name)
+  claim is_same_but_for(name, old self, self)
   claim @logs.get(name) is some(kept) and identical(kept, old log)
   claim every measure: Measure {
     @total(measure) == (old self).total(measure) + point_total((old log).points, measure)
@@ -247,6 +326,7 @@ fn read_rest(file: io.File, name: Str, edit log: Contents, edit feed: Feed) {
 
 fn Ledger.withdraw(edit self, name: Str, reason: Withdrawal, edit feed: Feed) {
   claim is_in_step(old self, self, old feed, feed)
+  claim is_same_but_for(name, old self, self)
   claim not @logs.has(name)
   claim if (old @logs).get(name) is some(log) {
     every measure: Measure {

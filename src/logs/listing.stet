@@ -13,7 +13,13 @@ internal data Found { logs: Set<Text> = Set(), failures: Map<Text, FsError> = Ma
 pub fn is_hidden(path: Str) -> Bool { path.starts_with(".") or path.contains("/.") }
 
 // Whether `name` is `path` or lies below it.
+pub spec fn lies_within(name: Str, path: Str) -> Bool {
+  path.size == 0 or name == path or (path.bytes + ['/']).is_prefix_of(name.bytes)
+}
+
 internal fn is_within(name: Str, path: Str) -> Bool {
+  claim result == lies_within(name, path)
+
   rest = name.strip_prefix(path) else return false
   path.is_empty() or rest.is_empty() or rest.starts_with("/")
 }
