@@ -84,6 +84,13 @@ test "a wrong command line leaves the files alone" with scenarios {
   })
 }
 
+test "a first curve that can't be written is an error, even if it had to wait" with scenarios {
+  with_logs(() => {
+    main_host().edit_disk(disk => { disk.denied = ["logs/eu/1.csv"] })
+    expect start_command("logs missing/curve").wait_for_exit(6s) == 1
+  })
+}
+
 test "no curve is written if a log can't be read" with scenarios {
   with_logs(() => {
     main_host().edit_disk(disk => { disk.denied = ["logs/eu/1.csv"] })

@@ -23,6 +23,7 @@ type Watcher {
   next_retry: MonotonicTime,
   // What was still unreadable after the last retry.
   failed_twice: Set<Text> = Set(),
+  has_published: Bool = false,
 }
 
 // What a burst of events calls for.
@@ -41,8 +42,12 @@ pub fn run(top: Path, take calibration: Calibration, rescan_interval: Duration) 
   }
 
   watcher.rescan("start")
-  watcher.publish()
   loop {
+    watcher.publish() catch e {
+      if not watcher.has_published { fail e }
+      logging.error("can't write the curve", [("reason", "{e}")])
+    }
+
     news = watcher.wait()
     if tasks.is_canceled() { return }
     watcher.handle(news)
@@ -97,7 +102,6 @@ fn Watcher.handle(edit self, news: News) {
   }
 
   if Clock.monotonic() >= @next_retry { @retry() }
-  @publish() catch e { logging.error("can't write the curve", [("reason", "{e}")]) }
 }
 
 // The watch is started again, since the old one stays on a folder that the path may have left. It
@@ -126,5 +130,7 @@ fn Watcher.retry(edit self) {
 // A path that can't be read gets a second try before a curve goes out without it, so that a passing
 // fault doesn't show on the dashboards.
 fn Watcher.publish(edit self) {
-  if @calibration.unreadable_paths().all(path => @failed_twice.has(path)) { @calibration.publish() }
+  if @calibration.unreadable_paths().any(path => not @failed_twice.has(path)) { return }
+  @calibration.publish()
+  @has_published = true
 }
