@@ -2,6 +2,7 @@
 //
 // Keeps an isotonic fit of the prediction logs below LOGS in the file CURVE.
 import cli
+import file_details
 import io
 import ./logs/listing { Tree }
 import ./watch/calibration { Calibration }
@@ -43,7 +44,9 @@ fn run_once(take calibration: Calibration) -> u8 {
 fn run(options: Options) -> u8 {
   (top, output) = (options.logs.path(), options.curve.path())
   _ = io.Folder.open_to_read(top)  // A mistyped folder mustn't replace the curve with an empty one.
-  if io.is_within(output, top) {
+
+  // A save follows a link even to a file that isn't there yet, which `is_within` doesn't.
+  if io.is_within(file_details.resolve_link(output), top) {
     return cli.report(cli.invalid("calibrate", "CURVE has to be outside LOGS"))
   }
 

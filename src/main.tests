@@ -80,6 +80,7 @@ test "a wrong command line leaves the files alone" with scenarios {
       == CommandResult { exit_code: 1, stderr: "calibrate: \"lgos\": no such file or folder\n" }
     expect run_command("logs missing/curve").exit_code == 1
     expect run_command("logs logs/us/1.log").exit_code == 2
+    expect run_command("logs logs/new.csv").exit_code == 2 and read_file("logs/new.csv") is none
     expect read_file("curve") == "earlier" and read_file("logs/us/1.log") == "0.3 0 3\n0.9 1 2\n"
   })
 }

@@ -154,9 +154,26 @@ def test_replaced_tree(_program):
     expect_current("a change in the new tree")
 
 
+def test_curve_inside_tree():
+    os.symlink("logs/first.csv", "link_to_log")
+    os.symlink("logs/tomorrow.csv", "link_to_nothing")
+    os.symlink("link_to_nothing", "link_to_link")
+    os.symlink("logs", "link_to_tree")
+    before = Path("logs/first.csv").read_text()
+    for curve in ["logs/new", "link_to_tree/new", "link_to_log", "link_to_nothing", "link_to_link"]:
+        run = subprocess.run([os.environ["PROGRAM"], "--once", "logs", curve], capture_output=True)
+        assert run.returncode == 2, (curve, run)
+    assert os.listdir("logs") == ["first.csv"] and Path("logs/first.csv").read_text() == before
+
+    os.symlink("elsewhere.csv", "link_outside")
+    subprocess.run([os.environ["PROGRAM"], "--once", "logs", "link_outside"], check=True)
+    assert Path("elsewhere.csv").read_text().startswith(HEADER)
+
+
 def main():
     os.mkdir("logs")
     Path("logs/first.csv").write_text(lines(random.Random(0), 500))
+    test_curve_inside_tree()
     with open("stderr", "w") as stderr:
         program = subprocess.Popen([os.environ["PROGRAM"], "logs", "curve.csv"], stderr=stderr)
     try:
