@@ -66,6 +66,15 @@ test "the tree is rescanned as often as --rescan-every says, or every ten minute
   })
 }
 
+test "a tree that can't be watched is polled as often as --rescan-every says" with scenarios {
+  with_logs(() => {
+    main_host().edit_disk(disk => { disk.max_watches = 0 })
+    program = start_command("logs curve --rescan-every 1s")
+    wait(3500ms)
+    expect program.stderr().count("scanned reason=unwatched") == 3
+  })
+}
+
 test "a rescan interval has to be a time above zero" with scenarios {
   with_logs(() => {
     expect run_command("logs curve --rescan-every {each("0s", "-1s", "often")}").exit_code == 2

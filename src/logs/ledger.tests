@@ -88,6 +88,24 @@ test "what can't be read is withdrawn and logged once, and comes back when it ca
   expect follower.scores == [1.0, 9.0] and follower.ledger.unreadable_paths().is_empty()
 }
 
+test "looking at a folder forgets the failures in it, and no others" {
+  var follower = following("1,0,1\n")
+  file_details.chmod("logs/eu/a.csv", 0)
+  file_details.chmod("logs/europe.csv", 0)
+  _ = follower.look_at("")
+  io.remove_tree("logs/eu")
+  _ = follower.look_at("eu")
+  expect follower.ledger.unreadable_paths() == ["europe.csv"]
+}
+
+test "the summary counts logs, points, unfinished lines and failures" {
+  write("locked.csv", "5,1,1\n")
+  file_details.chmod("logs/locked.csv", 0)
+  follower = following("1,0,1\n2,0,1\n3,0")
+  expect follower.ledger.summary()
+    == Summary { logs: 2, points: 3, unfinished_lines: 1, unreadable: 1 }
+}
+
 test "whichever call to the disk fails, no stale point stays, and a retry recovers" {
   var follower = following("1,0,1\n")
   write("eu/a.csv", "2,0,1\n3,0,1\n")

@@ -40,6 +40,11 @@ test "a folder that can't be listed is reported, and the rest is found" {
   expect found.failures == Map.of_pairs([("eu", FsError.denied)])
 }
 
+test "a hidden folder that can't be listed isn't a failure" {
+  file_details.chmod("logs/.staging", 0)
+  expect find([""]).failures.is_empty()
+}
+
 test "a missing tree is reported" {
   io.remove_tree("logs")
   expect find(["eu"]) == Found { failures: Map.of_pairs([("", FsError.missing)]) }

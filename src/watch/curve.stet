@@ -53,3 +53,19 @@ test "a curve has a row for each block" {
     "3,3,0.666666667,1.5,2",
   ]
 }
+
+test "a row reads back as its block" (
+  low: F64,
+  high: F64,
+  total: points.Weight,
+  mean: points.Outcome,
+  count: u32,
+) {
+  if not low.is_finite() or not high.is_finite() { return }  // A log can't hold any other.
+  tally = Tally { points: count, weight: total.units, hits: i128(total.units) * mean.units }
+  block = Block { low: points.score_of(low), high: points.score_of(high), tally }
+  fields = render([block]).lines()[1].split(',').map(field => copy field)
+  expect fields.size == 5 and fields[0].to_float() == low and fields[1].to_float() == high
+  expect Exact.read(fields[2]) == mean and Exact.read(fields[3]) == total
+  expect fields[4].to_int() == count
+}

@@ -165,11 +165,24 @@ test "a rescan puts back a curve that someone removed or changed" {
 test "a tree that goes away is followed again when it's back" {
   while_watching(() => {
     io.rename("logs", "aside")
-    expect curve_after(6s) == ""
+    expect curve_after(6s) == "" and was_logged("scanned reason=tree_removed")
     io.rename("aside", "logs")
     expect curve_after(6s) == merged
     io.remove("logs/us/b.csv")
     expect curve_after(100ms) == split
+  })
+}
+
+test "a rescan moves the watch to the folder that the tree's path now leads to" {
+  io.rename("logs", "first")
+  file_details.make_symlink("first", "logs")
+  while_watching(() => {
+    io.make_folders("second")
+    io.remove("logs")
+    file_details.make_symlink("second", "logs")
+    expect curve_after(10m) == ""
+    io.append_lines("second/c.csv", "4,1,1\n")
+    expect curve_after(100ms) == "4,4,1.000000000,1,1"
   })
 }
 
@@ -188,6 +201,17 @@ test "a watch that fails is started again, and nothing is missed meanwhile" {
     _ = tasks.sleep(1s)
     io.remove("logs/us/b.csv")
     expect curve_after(6s) == split and was_logged("scanned reason=watch_failed")
+  })
+}
+
+test "a watch that keeps failing doesn't make the program spin" {
+  while_watching(() => {
+    for _ in 0..3 { Watch.read.answer_next(:failed(:other)) }
+    io.append_lines("logs/eu/a.csv", "# This ends the wait that's under way.\n")
+    for failures in 1..=3 {
+      _ = tasks.sleep(5100ms)
+      expect Log.lines.count(line => line.contains("reason=watch_failed")) == failures
+    }
   })
 }
 
@@ -210,6 +234,26 @@ test "a log that's unreadable for a moment doesn't show in the curve" {
   })
 }
 
+test "a log that was once left out gets a second try the next time too" {
+  while_watching(() => {
+    file_details.chmod("logs/us/b.csv", 0)
+    expect curve_after(5s) == split
+    file_details.chmod("logs/us/b.csv", 0o644)
+    expect curve_after(5s) == merged
+    file_details.chmod("logs/us/b.csv", 0)
+    expect curve_after(1s) == merged
+  })
+}
+
+test "an earlier run's curve stays until a log that's unreadable at the start is retried" {
+  io.save("curve", "header\nearlier\n")
+  file_details.chmod("logs/us/b.csv", 0)
+  while_watching(() => {
+    expect curve_after(3s) == "earlier"
+    expect curve_after(2s) == split
+  })
+}
+
 test "a log that stays unreadable is left out, and the others are still followed" {
   while_watching(() => {
     file_details.chmod("logs/us", 0)
@@ -228,6 +272,32 @@ test "a curve that can't be written is tried again" {
     expect curve_after(1s) == merged and was_logged("can't write the curve")
     Fs.free_bytes = 1_000_000
     expect curve_after(5s) == split
+  })
+}
+
+// These writes can't fail, so a simulation's faults all go to the watcher.
+fn truncate_and_append() {
+  Fs.files["logs/us/b.csv"] = []
+  Watch.after(0s, :written, "logs/us/b.csv")
+  Fs.files["logs/eu/a.csv"] = "1,0.2,1\n2,0.4,1\n4,1,1\n".bytes
+  Watch.after(10ms, :written, "logs/eu/a.csv")
+  _ = tasks.sleep(1s)
+}
+
+test "after a fault that shows, the curve is put right without waiting for a rescan" {
+  while_watching(() => {
+    // A lost reply from the watch drops events with no sign of it. The next test has those.
+    simulate(except: [:lost_reply], () => truncate_and_append())
+
+    // A call that gets no answer takes 30 s to time out.
+    expect curve_after(1m) == "{split} 4,4,1.000000000,1,1"
+  })
+}
+
+test "after any fault, the curve is right by the next scheduled rescan" {
+  while_watching(() => {
+    simulate(() => truncate_and_append())
+    expect curve_after(10m) == "{split} 4,4,1.000000000,1,1"
   })
 }
 
