@@ -82,6 +82,9 @@ pub fn Fit.apply(edit self, take changes: List<Entry>) {
     total(@entries(), measure) == total((old self).entries(), measure) + total(old changes, measure)
   }
 
+  // However long the history, each change reopens at most one leaf. Rebalancing isn't counted.
+  claim remaining.calls.size <= old changes.size
+
   root = replace(edit @root, build([]))
   @root = root.updated(tallies.net(changes))
 }
@@ -89,6 +92,7 @@ pub fn Fit.apply(edit self, take changes: List<Entry>) {
 fn Node.updated(take self, changes: [Entry]) -> Node {
   proved require scores_rise(changes)
   claim is_changed_by(entries_in((old self).shape), changes, entries_in(result.shape))
+  claim remaining.calls.size <= changes.size
 
   if changes.is_empty() { return self }
 

@@ -94,7 +94,7 @@ internal fn Tally.has_lower_rate(self, other: Tally) -> Bool {
 
 // Returns one entry for each score, in order. A score whose entries cancel out is left out.
 internal fn net(take entries: List<Entry>) -> List<Entry> {
-  claim scores_rise(result)
+  claim scores_rise(result) and result.size <= old entries.size
   claim every measure: Measure { total(result, measure) == total(old entries, measure) }
   claim every entry in result {
     any given in old entries { given.score == entry.score }

@@ -60,7 +60,7 @@ pub fn Calibration.publish(edit self) {
     path == old @output and text == curve.render((old @fit).blocks())
   }
 
-  claim if succeeds { @last_saved == as_pools(@fit.blocks()) }
+  claim if succeeds { @is_published and (old @is_published or io.save returned _) }
   claim @last_saved == old @last_saved or io.save returned _
 
   if @is_published { return }

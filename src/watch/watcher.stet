@@ -108,6 +108,9 @@ fn Watcher.handle(edit self, news: News) {
 // begins before the scan, so that no change can fall between the two. Without one, the tree is
 // polled.
 fn Watcher.rescan(edit self, reason: LogLine) {
+  claim before Calibration.scan(_, _) { file_watch.watch_tree called }
+  claim Calibration.scan called
+
   @watch = none
   {
     @watch = file_watch.watch_tree(@top, [])
