@@ -11,6 +11,7 @@ pub type Feed {
   fit: Fit,
   pub readonly batch: List<Entry> = [],
   pub readonly has_changes: Bool = false,
+  // What the fit held when it was handed over.
   pub readonly first_entries: ProofOnly<List<Entry>>,
 }
   claim if not @has_changes {

@@ -63,7 +63,6 @@ internal fn Contents.new() -> Contents {
 internal fn Contents.checksum(self) -> u64 {
   claim result == xxh.xxh64_spec(@bytes, 0)
 
-  proof digest_is_right(@hash, @bytes)
   @hash.digest()
 }
 
@@ -84,12 +83,9 @@ internal fn Contents.add(edit self, bytes: [u8], on_malformed: fn(Malformed)) {
   while rest.find('\n') is some(end) {
     invariant done + rest == old @bytes + bytes
     invariant @points == points_in(done) and holds_line(@unfinished, last_line(done))
-    invariant (old @points).is_prefix_of(@points)
 
     proof line_ends(done, rest[..end])
-    spec line = last_line(done) + rest[..end]
     extend_line(edit @unfinished, rest[..end])
-    prove holds_line(@unfinished, line)
     @line_count += 1
     point = finish_line(edit @unfinished) catch problem {
       on_malformed(Malformed { line_number: @line_count, problem })

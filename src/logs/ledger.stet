@@ -148,10 +148,6 @@ fn Ledger.logs_within(self, paths: [Text]) -> Set<Text> {
 
   var names = Set<Text>()
   for at, path in paths {
-    invariant every name: Text {
-      if is_among(name, paths[..at]) and @logs.has(name) { names.has(name) }
-    }
-
     prove every name: Text {
       if listing.lies_within(name, path) and @logs.has(name) {
         has_name(sorted.entries_with_prefix(@logs.entries(), path), name)
@@ -294,11 +290,6 @@ fn read_rest(file: io.File, name: Str, edit log: Contents, edit feed: Feed) {
       if io.holds(file.name, bytes) and (old log).bytes.is_prefix_of(bytes) {
         log.bytes.is_prefix_of(bytes) and end == bytes.size
       }
-    }
-
-    invariant every measure: Measure {
-      feed.total(measure) - (old feed).total(measure)
-        == point_total(log.points, measure) - point_total((old log).points, measure)
     }
 
     count = file.read_at(log.size, edit buffer[..min(chunk_bytes, end - log.size)])

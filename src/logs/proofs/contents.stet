@@ -21,6 +21,7 @@ internal proof fn digest_is_right(hash: xxh.Xxh64, bytes: [u8]) {
   require has_hashed(hash, bytes)
   claim hash.digest() == xxh.xxh64_spec(bytes, 0)
 
+  // Hashing in pieces gives the hash of the whole.
   xxh.adds_concatenate64(xxh.Xxh64.new(), hash, bytes, [])
   xxh.new_matches_spec64(xxh.Xxh64.new(), 0, bytes)
 }
