@@ -26,20 +26,22 @@
   merged. A score between two blocks is in neither, and is left to the dashboard.
 - With no points, the curve is just its header.
 - Scores are 64-bit floats. Outcomes and weights are rounded to nine places before their ranges are
-  checked, so a weight that rounds to 0 is malformed.
+  checked, so a weight that rounds to 0 is malformed. One with more places is read as a float first,
+  so only its first 15 digits are sure to count.
 - Blank lines, lines that begin with `#`, the header `score,outcome,weight`, a byte-order mark and a
   carriage return are skipped without a warning. Fields can't be quoted.
 - A line of more than 64 KiB is malformed.
 - One read of a file names its first 20 malformed lines, and counts the rest.
 - Hidden files and folders, symbolic links and pipes in the tree are ignored. A file with two hard
-  links counts under each name.
+  links counts under each name, but a change through one shows under the other only at a rescan.
 - A file that changes in any way but an append is logged as withdrawn whole, and is then read again.
 - A log or folder that can't be read is retried every 5 seconds. The curve waits for the first retry,
   and after that is written without it. `--once` writes no curve, and exits with 1.
 - A tree that's missing at the start is an error. One that goes later counts as unreadable, so the
   curve is empty until it's back.
 - If the tree can't be watched, it's rescanned every 5 seconds until it can be.
-- If the curve can't be written at the start, the program exits with 1. Later, it logs that and tries
-  again within 5 seconds. Each rescan writes the curve again, even if nothing has changed.
+- If the first curve can't be written, the program exits with 1. Later, it logs that and tries again
+  within 5 seconds. Each rescan writes the curve again, even if nothing has changed.
 - Nothing but the curve is saved, so each start reads the whole tree.
-- A wrong command line exits with 2.
+- A wrong command line exits with 2. That includes a CURVE that's a link into the tree, even to a file
+  that isn't there yet.

@@ -49,20 +49,45 @@ These hold of the fit in memory, after any additions and withdrawals:
 - Adding or withdrawing a point changes the totals at its score by just that point, and no others.
 - The blocks are those of a fit from scratch, and depend only on the points that remain. No block
   stays merged if its lower scores have a lower rate than the rest.
+- Each point that's added or withdrawn pools at most one leaf of the tree again, apart from when the
+  tree is rebalanced.
+
+These hold of the way from the logs to the fit:
+- The fit holds just the points that are remembered for the logs, whichever call to the disk fails.
+  What's withdrawn for a file is exactly what was added for it.
+- The points that are remembered for a log are what the parser makes of each finished line that was
+  read, however the bytes were cut into appends.
+- Once a log has been read, they're the points that are in its file and no others, whatever it held
+  before. That's if the file holds still meanwhile, and a rewrite doesn't happen to have the same
+  64-bit checksum as what it replaced.
+- When a path is looked at, nothing at or below it is kept unless it has just been read in that way.
+  Each log that the listing finds there is read and kept, unless that fails.
+- A rescan tries to start its watch before it reads the tree.
+
+And these hold of the curve's file:
+- It's only ever written by an atomic save, of the text for the current fit. Once a save is asked
+  for, it's skipped only if the fit is the same as at the last one that succeeded.
+- Nothing else changes a file. The compiler checks that, and so do the runtime's limits.
 
 The proofs don't rule out a panic. That no total overflows, and that a withdrawal leaves no score with
-a negative count or weight, is checked on every change. The runtime lets it write only the curve.
+a negative count or weight, is checked on every change.
 
 ## What's only tested
-That the fit is given the points that are on disk is only tested: parsing lines, ordering scores,
-following events, noticing rewrites by a 64-bit checksum, withdrawing the right points, and
-rescanning. So are the curve's text, replacing its file in one step, and carrying on after a fault.
+- **Which paths are looked at, and when:** following events, rescanning on time, retrying, and
+  keeping up with a writer that never pauses. So is when a save is asked for, and that a rescan puts
+  back a curve that someone removed or changed.
+- **What's in the tree:** which files are logs, listing and opening them, leaving alone the logs
+  outside a path that's looked at, and refusing a curve that's inside the tree.
+- **The formats:** parsing one line, ordering scores, and the curve's text.
+- **That an append is cheap:** it reads no other log and lists no folder, and the fit's work hardly
+  grows with the history. The built program's CPU time and reads are measured on two million scores.
+
 The tests compare with an independent formula, run generated changes by several writers, fail each
-disk call in turn, and overflow the real kernel's queue of events.
+disk call in turn, simulate faults as the loop runs, and overflow the real kernel's queue of events.
 
 ## Layout
 | Folder | What it has |
 |-|-|
-| src/fit | Points, exact totals, pooling, and the tree that keeps the fit incremental |
+| src/fit | Points, exact totals, pooling, the tree that keeps the fit incremental, and batches of changes to it |
 | src/logs | The format of a line, which files are logs, and what each has contributed |
 | src/watch | The loop that waits for changes, and the curve's file |
