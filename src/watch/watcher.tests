@@ -275,6 +275,20 @@ test "a curve that can't be written is tried again" {
   })
 }
 
+test "a curve that becomes a link to a log doesn't overwrite it" {
+  while_watching(() => {
+    io.remove("curve")
+    file_details.make_symlink("logs/eu/a.csv", "curve")
+    io.remove("logs/us/b.csv")
+    _ = tasks.sleep(1s)
+    expect io.read_text("logs/eu/a.csv") == "1,0.2,1\n2,0.4,1\n"
+    expect was_logged("can't write the curve")
+
+    io.remove("curve")
+    expect curve_after(5s) == split
+  })
+}
+
 // These writes can't fail, so a simulation's faults all go to the watcher.
 fn truncate_and_append() {
   Fs.files["logs/us/b.csv"] = []
