@@ -2,7 +2,6 @@
 //
 // Keeps an isotonic fit of the prediction logs below LOGS in the file CURVE.
 import cli
-import file_details
 import io
 import ./logs/listing { Tree }
 import ./watch/calibration { Calibration }
@@ -45,13 +44,13 @@ fn run(options: Options) -> u8 {
   (top, output) = (options.logs.path(), options.curve.path())
   _ = io.Folder.open_to_read(top)  // A mistyped folder mustn't replace the curve with an empty one.
 
-  // A save follows a link even to a file that isn't there yet, which `is_within` doesn't.
-  if io.is_within(file_details.resolve_link(output), top) {
+  suffixes = if options.suffixes.is_empty() { default_suffixes } else { options.suffixes }
+  tree = Tree { top, suffixes }
+  if tree.contains(output) {
     return cli.report(cli.invalid("calibrate", "CURVE has to be outside LOGS"))
   }
 
-  suffixes = if options.suffixes.is_empty() { default_suffixes } else { options.suffixes }
-  calibration = Calibration.new(Tree { top, suffixes }, output)
+  calibration = Calibration.new(tree, output)
   if options.once { return run_once(calibration) }
 
   // A signal needs no handler, since the curve is replaced in one step and nothing else is saved.

@@ -20,7 +20,7 @@ const max_lines_named = 20
 
 // Paths are relative to the top of the tree, which is "".
 pub type Ledger {
-  tree: Tree,
+  pub readonly tree: Tree,
   logs: SortedMap<Text, Contents> = SortedMap.new(),
   unreadable: Map<Text, FsError> = Map(),
 }

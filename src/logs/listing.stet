@@ -1,6 +1,7 @@
 // Which files in the tree are logs. Paths are relative to its top, which is "".
 pub module
 
+import file_details
 import io
 import system { FsError }
 
@@ -31,6 +32,12 @@ internal fn means_gone(reason: FsError) -> Bool {
 
 fn Tree.is_log(self, path: Str, stat: io.Stat) -> Bool {
   stat.kind is :file and not is_hidden(path) and @suffixes.any(suffix => path.ends_with(suffix))
+}
+
+// Whether a save to `output` would now land in the tree. A save follows a link even to a file that
+// isn't there yet, which `io.is_within` doesn't.
+pub fn Tree.contains(self, output: Path) -> Bool {
+  io.is_within(file_details.resolve_link(output), @top)
 }
 
 // The top is never kept open, since that would hide its removal from a watch.

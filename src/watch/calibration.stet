@@ -55,10 +55,13 @@ pub fn Calibration.scan(edit self, reason: LogLine) {
 
 // Replaces the curve's file in one step, unless it's up to date.
 pub fn Calibration.publish(edit self) {
-  claim never uses files except [io.save]
+  claim never uses files except [files.read, io.save]
   claim before io.save(path, text, _) {
     path == old @output and text == curve.render((old @fit).blocks())
   }
+
+  // A link may change at any time, so each save has its own check that it can't replace a log.
+  claim before io.save(path, _, _) { last Tree.contains(old @ledger.tree, path) returned false }
 
   claim if succeeds { @is_published and (old @is_published or io.save returned _) }
   claim @last_saved == old @last_saved or io.save returned _
