@@ -44,4 +44,4 @@
   within 5 seconds. Each rescan writes the curve again, even if nothing has changed.
 - Nothing but the curve is saved, so each start reads the whole tree.
 - A wrong command line exits with 2. That includes a CURVE that's a link into the tree, even to a file
-  that isn't there yet.
+  that isn't there yet. One that comes to lead there later counts as a curve that can't be written.

@@ -67,7 +67,9 @@ These hold of the way from the logs to the fit:
 And these hold of the curve's file:
 - It's only ever written by an atomic save, of the text for the current fit. Once a save is asked
   for, it's skipped only if the fit is the same as at the last one that succeeded.
-- Nothing else changes a file. The compiler checks that, and so do the runtime's limits.
+- Each save follows a check that the curve's path doesn't lead into the tree. A link that changes in
+  the instant between the two isn't noticed.
+- Nothing else changes a file.
 
 The proofs don't rule out a panic. That no total overflows, and that a withdrawal leaves no score with
 a negative count or weight, is checked on every change.
@@ -77,7 +79,7 @@ a negative count or weight, is checked on every change.
   keeping up with a writer that never pauses. So is when a save is asked for, and that a rescan puts
   back a curve that someone removed or changed.
 - **What's in the tree:** which files are logs, listing and opening them, leaving alone the logs
-  outside a path that's looked at, and refusing a curve that's inside the tree.
+  outside a path that's looked at, and telling whether the curve's path leads into the tree.
 - **The formats:** parsing one line, ordering scores, and the curve's text.
 - **That an append is cheap:** it reads no other log and lists no folder, and the fit's work hardly
   grows with the history. The built program's CPU time and reads are measured on two million scores.

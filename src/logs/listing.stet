@@ -37,7 +37,12 @@ fn Tree.is_log(self, path: Str, stat: io.Stat) -> Bool {
 // Whether a save to `output` would now land in the tree. A save follows a link even to a file that
 // isn't there yet, which `io.is_within` doesn't.
 pub fn Tree.contains(self, output: Path) -> Bool {
-  io.is_within(file_details.resolve_link(output), @top)
+  target = file_details.resolve_link(output)
+  io.is_within(target, @top) catch e {
+    // A tree that can't be reached has no logs, and the curve has to be able to say so.
+    _ = io.Folder.open_to_read(@top) catch _ { return false }
+    fail e
+  }
 }
 
 // The top is never kept open, since that would hide its removal from a watch.

@@ -1,6 +1,7 @@
 // Passes the changes in the logs to the fit, and the fit to its file.
 pub module
 
+import error
 import io
 import logging
 import /src/fit/blocks { Pool, as_pools }
@@ -67,6 +68,7 @@ pub fn Calibration.publish(edit self) {
   claim @last_saved == old @last_saved or io.save returned _
 
   if @is_published { return }
+  if @ledger.tree.contains(@output) { fail error.other("CURVE has to be outside LOGS") }
   io.save(@output, curve.render(@fit.blocks()))
   @is_published = true
   @last_saved = proof_only(as_pools(@fit.blocks()))

@@ -1,4 +1,5 @@
 // These tests run the loop on a fake disk, with simulated time.
+import error
 import file_details
 import io
 import system { Disks, FakeDisk, FakeLog }
@@ -25,7 +26,7 @@ fn new_calibration(output: Path) -> Calibration {
   Calibration.new(Tree { top: "logs", suffixes: [".csv"] }, output)
 }
 
-fn while_watching(scene: concurrent fn() fails io.Error) {
+fn while_watching(scene: concurrent fn() fails io.Error | error.Error) {
   tasks.cancel_when(
     () => run("logs", new_calibration("curve"), 10m),
     () => {
@@ -286,6 +287,23 @@ test "a curve that becomes a link to a log doesn't overwrite it" {
 
     io.remove("curve")
     expect curve_after(5s) == split
+  })
+}
+
+test "a tree that can't be reached doesn't stop the curve from being emptied" {
+  is_denied = each(true, false)
+  io.make_folders("site")
+  io.rename("logs", "site/logs")
+  file_details.make_symlink("site/logs", "logs")
+  while_watching(() => {
+    if is_denied {
+      file_details.chmod("site", 0)
+    } else {
+      io.remove("logs")
+      file_details.make_symlink("logs", "logs")
+    }
+
+    expect curve_after(10m + 6s) == ""
   })
 }
 
