@@ -187,6 +187,18 @@ test "a rescan moves the watch to the folder that the tree's path now leads to" 
   })
 }
 
+test "the points of an export that the tree's link has left are soon withdrawn" {
+  io.rename("logs", "first")
+  file_details.make_symlink("first", "logs")
+  while_watching(() => {
+    io.make_folders("second")
+    io.save("second/c.csv", "4,1,1\n")
+    io.remove("logs")
+    file_details.make_symlink("second", "logs")
+    expect curve_after(5s) == "4,4,1.000000000,1,1" and was_logged("scanned reason=tree_replaced")
+  })
+}
+
 test "the tree is polled if the system has no watches left" {
   Fs.max_watches = each(0, 2)
   while_watching(() => {
