@@ -43,6 +43,13 @@ fn curve_after(time: Duration) -> Text {
   rows("curve")
 }
 
+fn curve_from_scratch() -> Text {
+  var calibration = new_calibration("expected")
+  calibration.scan("test")
+  calibration.publish()
+  rows("expected")
+}
+
 fn was_logged(text: Str) -> Bool { Log.lines.any(line => line.contains(text)) }
 
 test "an append is folded in without a rescan" {
@@ -411,9 +418,65 @@ test "after two writers have done anything at once, the curve is the one from sc
 ) {
   while_watching(() => {
     _ = tasks.all(() => act_all(first), () => act_all(second))
-    var from_scratch = new_calibration("expected")
-    from_scratch.scan("test")
-    from_scratch.publish()
-    expect curve_after(1s) == rows("expected")
+    expected = curve_from_scratch()
+    expect curve_after(1s) == expected
+  })
+}
+
+// Each site has a tree. The link `logs` leads to one, either directly or by the link `current`.
+type Site = blue | green | spare
+
+type Move =
+  | point_logs_at(Site)
+  | point_current_at(Site)
+  | rename(Site, to: Site)
+  | append(Site, Sample)
+  | pause(tenths_of_a_second: u8)
+
+fn Site.path(self) -> Path {
+  match self {
+    :blue => "blue"
+    :green => "green"
+    :spare => "spare"
+  }
+}
+
+fn relink(link: Path, target: Path) {
+  io.remove(link)
+  file_details.make_symlink(target, link)
+}
+
+fn make_move(move: Move) {
+  match move {
+    :point_logs_at(site) => relink("logs", "{site.path()}/logs")
+    :point_current_at(site) => relink("current", site.path())
+    :rename(site, to) => io.rename(site.path(), to.path()) catch e {
+      if e.reason is not :missing | :not_empty | :exists { fail e }
+    }
+    :append(site, sample) => {
+      io.make_folders("{site.path()}/logs")
+      io.append_lines("{site.path()}/logs/c.csv", as_lines([sample]))
+    }
+    :pause(tenths) => { _ = tasks.sleep(100ms * Int(tenths)) }
+  }
+}
+
+test "wherever the tree's path comes to lead, the curve follows what's there" (moves: List<Move>) {
+  io.make_folders("blue")
+  io.rename("logs", "blue/logs")
+  io.make_folders("green/logs")
+  relink("current", "blue")
+  relink("logs", "current/logs")
+  while_watching(() => {
+    for move in moves { make_move(move) }
+
+    // It may take one retry interval to notice, and another to give up on a tree that's gone.
+    expected = curve_from_scratch()
+    expect curve_after(10100ms) == expected
+    if not io.exists("logs/") { return }
+
+    io.append_lines("logs/c.csv", "9,1,1\n")
+    with_append = curve_from_scratch()
+    expect curve_after(100ms) == with_append
   })
 }
