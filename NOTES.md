@@ -39,6 +39,7 @@
   and after that is written without it. `--once` writes no curve, and exits with 1.
 - A tree that's missing at the start is an error. One that goes later counts as unreadable, so the
   curve is empty until it's back.
+- If LOGS comes to lead elsewhere, as when a link is repointed, it's rescanned within 5 seconds.
 - If the tree can't be watched, it's rescanned every 5 seconds until it can be.
 - If the first curve can't be written, the program exits with 1. Later, it logs that and tries again
   within 5 seconds. Each rescan writes the curve again, even if nothing has changed.

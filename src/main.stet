@@ -31,6 +31,7 @@ type Interval = Duration where it > 0s
 const default_suffixes: List<Text> = [".csv", ".log"]
 
 fn run_once(take calibration: Calibration) -> u8 {
+  calibration.pin_tree()
   calibration.scan("start")
   if not calibration.unreadable_paths().is_empty() {
     return io.report(1, "calibrate: the curve wasn't written, since some logs can't be read")

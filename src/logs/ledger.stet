@@ -78,6 +78,8 @@ pub fn Ledger.new(take tree: Tree) -> Ledger {
   Ledger { tree }
 }
 
+pub fn Ledger.pin_tree(edit self) { @tree.pin() }
+
 // Returns the logs and folders that couldn't be read when they were last tried.
 pub fn Ledger.unreadable_paths(self) -> List<Text> { @unreadable.keys() }
 

@@ -6,7 +6,9 @@ import io
 import system { FsError }
 
 // A log is a regular file whose name ends with one of `suffixes`. Links aren't followed.
-pub data Tree { top: Path, suffixes: List<Text> }
+pub data Tree { top: Path, suffixes: List<Text>, pinned: FolderId? = none }
+
+pub data FolderId { device: Int, inode: Int }
 
 internal data Found { logs: Set<Text> = Set(), failures: Map<Text, FsError> = Map() }
 
@@ -45,13 +47,43 @@ pub fn Tree.contains(self, output: Path) -> Bool {
   }
 }
 
+// The top's path can come to lead elsewhere with no event, as when a link is repointed or a folder
+// above it is moved. Until the next pin, only the folder that it leads to now can be read, so the
+// logs of two trees are never mixed.
+internal fn Tree.pin(edit self) { @pinned = @current_folder() }
+
+pub fn Tree.has_moved(self) -> Bool { @current_folder() != @pinned }
+
+// Returns none if the top can't be opened. It's for a listing to say why.
+fn Tree.current_folder(self) -> FolderId? {
+  id_of(io.Folder.open_to_read(@top)) catch _ { none }
+}
+
+fn id_of(folder: io.Folder) -> FolderId? {
+  stat = try folder.stat()
+  FolderId { device: stat.device, inode: stat.inode }
+}
+
 // The top is never kept open, since that would hide its removal from a watch.
-internal fn Tree.open(self, name: Str) -> io.File { io.Folder.open_to_read(@top).open(name) }
+fn Tree.open_top(self) -> io.Folder {
+  top = io.Folder.open_to_read(@top)
+  if @pinned is not none and id_of(top) != @pinned { fail io.error(@top, :changed) }
+  top
+}
+
+internal fn Tree.open(self, name: Str) -> io.File {
+  // A top that's gone may come back, so it doesn't show that this log was removed.
+  top = @open_top() catch e {
+    fail if means_gone(e.reason) { io.error(@top, :changed) } else { e }
+  }
+
+  top.open(name)
+}
 
 // Lists the logs at or below `paths`, and what couldn't be listed.
 internal fn Tree.find_logs(self, paths: [Text]) -> Found {
   var found = Found {}
-  top = io.Folder.open_to_read(@top) catch e {
+  top = @open_top() catch e {
     found.failures[""] = e.reason
     return found
   }

@@ -50,5 +50,14 @@ test "a missing tree is reported" {
   expect find(["eu"]) == Found { failures: Map.of_pairs([("", FsError.missing)]) }
 }
 
+test "a log isn't taken for removed because the tree's path has left its pinned folder" {
+  var tree = Tree { top: "logs", suffixes: [".csv"] }
+  tree.pin()
+  io.rename("logs", "aside")
+  if each(true, false) { io.make_folders("logs") }
+  expect tree.has_moved() and tree.find_logs([""]).failures.has("")
+  expect tree.open("top.csv") fails io.Error { reason: :changed, .. }
+}
+
 expect is_within("eu/1.csv", "eu") and is_within("eu", "eu") and is_within("eu", "")
 expect not is_within("europe/4.csv", "eu") and not is_within("eu", "eu/1.csv")

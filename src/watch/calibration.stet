@@ -30,6 +30,10 @@ pub fn Calibration.new(take tree: Tree, output: Path) -> Calibration {
 
 pub fn Calibration.unreadable_paths(self) -> List<Text> { @ledger.unreadable_paths() }
 
+pub fn Calibration.pin_tree(edit self) { @ledger.pin_tree() }
+
+pub fn Calibration.has_tree_moved(self) -> Bool { @ledger.tree.has_moved() }
+
 // Brings the fit up to date with everything at or below `paths`.
 pub fn Calibration.refresh(edit self, paths: [Text]) {
   spec before = @fit

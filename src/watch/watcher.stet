@@ -97,6 +97,8 @@ fn Watcher.handle(edit self, news: News) {
     @rescan(reason)
   } else if Clock.monotonic() >= @next_rescan {
     @rescan(if @watch is none { "unwatched" } else { "schedule" })
+  } else if @calibration.has_tree_moved() {
+    @rescan("tree_replaced")
   } else if not news.paths.is_empty() {
     @calibration.refresh(news.paths.keys())
   }
@@ -111,6 +113,7 @@ fn Watcher.rescan(edit self, reason: LogLine) {
   claim before Calibration.scan(_, _) { file_watch.watch_tree called }
   claim Calibration.scan called
 
+  @calibration.pin_tree()
   @watch = none
   {
     @watch = file_watch.watch_tree(@top, [])
@@ -118,6 +121,7 @@ fn Watcher.rescan(edit self, reason: LogLine) {
     logging.error("can't watch the tree", [("reason", "{e}")])
   }
 
+  if @calibration.has_tree_moved() { @watch = none }  // It may be on either folder.
   @calibration.scan(reason)
   interval = if @watch is none { min(retry_interval, @rescan_interval) } else { @rescan_interval }
   @next_rescan = Clock.monotonic() + interval

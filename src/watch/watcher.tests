@@ -473,7 +473,7 @@ test "wherever the tree's path comes to lead, the curve follows what's there" (m
     // It may take one retry interval to notice, and another to give up on a tree that's gone.
     expected = curve_from_scratch()
     expect curve_after(10100ms) == expected
-    if not io.exists("logs/") { return }
+    if io.stat("logs") is none { return }
 
     io.append_lines("logs/c.csv", "9,1,1\n")
     with_append = curve_from_scratch()
