@@ -170,6 +170,19 @@ def test_curve_inside_tree():
     assert Path("elsewhere.csv").read_text().startswith(HEADER)
 
 
+def test_own_log_inside_tree():
+    os.mkdir("beside")
+    own_log = Path("beside/calibrate.log")
+    with open(own_log, "w") as stderr:
+        program = subprocess.Popen([os.environ["PROGRAM"], "beside", "beside.csv"], stderr=stderr)
+    try:
+        wait_for("its own log", lambda: "line=20 " in own_log.read_text())
+        time.sleep(2)
+        assert len(own_log.read_text().splitlines()) < 30, "it keeps answering its own log"
+    finally:
+        program.kill()
+
+
 def main():
     os.mkdir("logs")
     Path("logs/first.csv").write_text(lines(random.Random(0), 500))
@@ -178,6 +191,7 @@ def main():
         program = subprocess.Popen([os.environ["PROGRAM"], "logs", "curve.csv"], stderr=stderr)
     try:
         expect_current("the first scan")
+        test_own_log_inside_tree()
         test_several_writers(program)
         test_writer_that_never_pauses(program)
         test_edit_that_keeps_size_and_time(program)
