@@ -423,6 +423,38 @@ test "after two writers have done anything at once, the curve is the one from sc
   })
 }
 
+// Copies the program's log to `file` for a while, as `2>&1 | tee` does.
+fn tee(file: io.File, edit copied: Size, time: Duration) {
+  end = Clock.monotonic() + time
+  while Clock.monotonic() < end {
+    for line in Log.lines[copied..].map(line => "{line}\n") {
+      file.add(line)
+      copied += 1
+    }
+
+    _ = tasks.sleep(100ms)
+  }
+}
+
+test "whatever happened, the program goes quiet even if its own log is in the tree" (
+  actions: List<Action>,
+  is_named_like_a_log: Bool,
+  is_curve_blocked: Bool,
+) {
+  while_watching(() => {
+    if is_curve_blocked { relink("curve", "missing/curve") }
+    act_all(actions)
+    own_log = io.open_to_write(if is_named_like_a_log { "logs/own.csv" } else { "logs/own.out" })
+    var copied: Size = 0
+    tee(own_log, edit copied, 5s)
+    settled = copied
+    tee(own_log, edit copied, 5s)
+
+    // A curve that can't be written is reported at each retry, and that line may be counted.
+    expect copied - settled <= if is_curve_blocked { 2 } else { 0 }
+  })
+}
+
 // Each site has a tree. The link `logs` leads to one, either directly or by the link `current`.
 type Site = blue | green | spare
 
