@@ -31,7 +31,8 @@
 - Blank lines, lines that begin with `#`, the header `score,outcome,weight`, a byte-order mark and a
   carriage return are skipped without a warning. Fields can't be quoted.
 - A line of more than 64 KiB is malformed.
-- One read of a file names its first 20 malformed lines, and counts the rest.
+- A file's first 20 malformed lines are named. The count of the rest is logged when it reaches 1, 2,
+  4 and so on, and each rescan logs the total for the tree.
 - Hidden files and folders, symbolic links and pipes in the tree are ignored. A file with two hard
   links counts under each name, but a change through one shows under the other only at a rescan.
 - A file that changes in any way but an append is logged as withdrawn whole, and is then read again.
@@ -41,8 +42,8 @@
   curve is empty until it's back.
 - If LOGS comes to lead elsewhere, as when a link is repointed, it's rescanned within 5 seconds.
 - If the tree can't be watched, it's rescanned every 5 seconds until it can be.
-- If the first curve can't be written, the program exits with 1. Later, it logs that and tries again
-  within 5 seconds. Each rescan writes the curve again, even if nothing has changed.
+- If the first curve can't be written, the program exits with 1. Later, it tries again within 5
+  seconds, and logs that once in each 5. Each rescan writes the curve, even if nothing has changed.
 - Nothing but the curve is saved, so each start reads the whole tree.
 - A wrong command line exits with 2. That includes a CURVE that's a link into the tree, even to a file
   that isn't there yet. One that comes to lead there later counts as a curve that can't be written.

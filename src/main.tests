@@ -26,7 +26,7 @@ fn with_logs(scene: fn()) {
 test "the logs of a tree are fitted together" with scenarios {
   with_logs(() => {
     expect run_command("--once logs curve") == CommandResult {
-      stderr: "info: scanned reason=start logs=2 points=4 unfinished_lines=0 unreadable=0\n",
+      stderr: "info: scanned reason=start logs=2 points=4 malformed_lines=0 unfinished_lines=0 unreadable=0\n",
     }
 
     expect read_file("curve") == first_curve

@@ -11,6 +11,7 @@ const max_line_bytes = 65_536
 internal type Contents {
   internal readonly points: List<Point> = [],
   internal readonly size: Size = 0,
+  internal readonly malformed_count: Size = 0,
   hash: xxh.Xxh64 = xxh.Xxh64.new(),
   line_count: Size = 0,
   // The bytes since the last newline, or none if there have been too many.
@@ -88,6 +89,7 @@ internal fn Contents.add(edit self, bytes: [u8], on_malformed: fn(Malformed)) {
     extend_line(edit @unfinished, rest[..end])
     @line_count += 1
     point = finish_line(edit @unfinished) catch problem {
+      @malformed_count += 1
       on_malformed(Malformed { line_number: @line_count, problem })
       none
     }

@@ -15,7 +15,8 @@ part proofs/ledger
 
 const chunk_bytes = 1 << 16
 
-// One read of a file names this many malformed lines, and then only counts them.
+// This many of a file's malformed lines are named, and the rest only counted. A limit for each read
+// wouldn't do: if the program's own log is in the tree, each warning is another malformed line.
 const max_lines_named = 20
 
 // Paths are relative to the top of the tree, which is "".
@@ -26,7 +27,13 @@ pub type Ledger {
 }
   claim @logs.is_valid()
 
-pub data Summary { logs: Int, points: Int, unfinished_lines: Int, unreadable: Int }
+pub data Summary {
+  logs: Int = 0,
+  points: Int = 0,
+  malformed_lines: Int = 0,
+  unfinished_lines: Int = 0,
+  unreadable: Int = 0,
+}
 
 type Withdrawal = removed | truncated | replaced | unreadable
 
@@ -84,10 +91,11 @@ pub fn Ledger.pin_tree(edit self) { @tree.pin() }
 pub fn Ledger.unreadable_paths(self) -> List<Text> { @unreadable.keys() }
 
 pub fn Ledger.summary(self) -> Summary {
-  var summary = Summary { logs: 0, points: 0, unfinished_lines: 0, unreadable: @unreadable.size }
+  var summary = Summary { unreadable: @unreadable.size }
   for (_, log) in @logs.pairs() {
     summary.logs += 1
     summary.points += log.points.size
+    summary.malformed_lines += log.malformed_count
     if log.has_unfinished_line() { summary.unfinished_lines += 1 }
   }
 
@@ -286,7 +294,8 @@ fn read_rest(file: io.File, name: Str, edit log: Contents, edit feed: Feed) {
   }
 
   end = file.size()
-  var buffer = List.filled(chunk_bytes, u8(0)), malformed_count = 0
+  malformed_before = log.malformed_count
+  var buffer = List.filled(chunk_bytes, u8(0)), malformed_count = malformed_before
   while log.size < end {
     invariant every bytes: List<u8> {
       if io.holds(file.name, bytes) and (old log).bytes.is_prefix_of(bytes) {
@@ -311,9 +320,15 @@ fn read_rest(file: io.File, name: Str, edit log: Contents, edit feed: Feed) {
     feed.add(log.points[first_new..])
   }
 
-  if malformed_count > max_lines_named {
-    unnamed = malformed_count - max_lines_named
-    logging.warn("more malformed lines", [("file", "{name}"), ("count", "{unnamed}")])
+  report_unnamed(name, malformed_before, malformed_count)
+}
+
+// The count of the lines that weren't named is logged when it reaches 1, 2, 4 and so on.
+fn report_unnamed(name: Str, malformed_before: Size, malformed_now: Size) {
+  before = u64(max(malformed_before - max_lines_named, 0))
+  now = u64(max(malformed_now - max_lines_named, 0))
+  if now.leading_zeros() < before.leading_zeros() {
+    logging.warn("more malformed lines", [("file", "{name}"), ("count", "{now}")])
   }
 }
 

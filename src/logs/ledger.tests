@@ -98,12 +98,12 @@ test "looking at a folder forgets the failures in it, and no others" {
   expect follower.ledger.unreadable_paths() == ["europe.csv"]
 }
 
-test "the summary counts logs, points, unfinished lines and failures" {
+test "the summary counts logs, points, malformed and unfinished lines, and failures" {
   write("locked.csv", "5,1,1\n")
   file_details.chmod("logs/locked.csv", 0)
-  follower = following("1,0,1\n2,0,1\n3,0")
+  follower = following("1,0,1\nbad\n2,0,1\nworse\n3,0")
   expect follower.ledger.summary()
-    == Summary { logs: 2, points: 3, unfinished_lines: 1, unreadable: 1 }
+    == Summary { logs: 2, points: 3, malformed_lines: 2, unfinished_lines: 1, unreadable: 1 }
 }
 
 test "whichever call to the disk fails, no stale point stays, and a retry recovers" {
@@ -125,4 +125,20 @@ test "malformed lines are logged once each, up to a limit" {
   expect Log.lines[0]
     == `warn: malformed line file="eu/a.csv" line=2 problem=the outcome isn't a number from 0 to 1`
   expect Log.lines[20] == `warn: more malformed lines file="eu/a.csv" count=5`
+}
+
+test "malformed lines that come one at a time are counted less and less often" {
+  var follower = following("")
+  for count in 1..=30 {
+    write("eu/a.csv", "bad\n".repeat(count))
+    _ = follower.look_at("eu/a.csv")
+  }
+
+  expect Log.lines[20..]
+    == List.filled_by(4, at => "warn: more malformed lines file=\"eu/a.csv\" count={1 << at}")
+
+  // A file that's replaced starts again.
+  write("eu/a.csv", "worse\n")
+  _ = follower.look_at("eu/a.csv")
+  expect Log.lines.size == 26 and Log.lines[25].contains("line=1 ")
 }

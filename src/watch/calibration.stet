@@ -53,6 +53,7 @@ pub fn Calibration.scan(edit self, reason: LogLine) {
     ("reason", reason),
     ("logs", "{summary.logs}"),
     ("points", "{summary.points}"),
+    ("malformed_lines", "{summary.malformed_lines}"),
     ("unfinished_lines", "{summary.unfinished_lines}"),
     ("unreadable", "{summary.unreadable}"),
   ])

@@ -24,6 +24,8 @@ type Watcher {
   // What was still unreadable after the last retry.
   failed_twice: Set<Text> = Set(),
   has_published: Bool = false,
+  // A failed save is logged once between retries, since the line itself may cause an event.
+  has_logged_failed_save: Bool = false,
 }
 
 // What a burst of events calls for.
@@ -45,7 +47,9 @@ pub fn run(top: Path, take calibration: Calibration, rescan_interval: Duration) 
   loop {
     watcher.publish() catch e {
       if not watcher.has_published { fail e }
-      logging.error("can't write the curve", [("reason", "{e}")])
+      if not replace(edit watcher.has_logged_failed_save, true) {
+        logging.error("can't write the curve", [("reason", "{e}")])
+      }
     }
 
     news = watcher.wait()
@@ -131,6 +135,7 @@ fn Watcher.retry(edit self) {
   paths = @calibration.unreadable_paths()
   if not paths.is_empty() { @calibration.refresh(paths) }
   @failed_twice = Set.of(@calibration.unreadable_paths())
+  @has_logged_failed_save = false
   @next_retry = Clock.monotonic() + retry_interval
 }
 
