@@ -142,3 +142,12 @@ test "malformed lines that come one at a time are counted less and less often" {
   _ = follower.look_at("eu/a.csv")
   expect Log.lines.size == 26 and Log.lines[25].contains("line=1 ")
 }
+
+// A retry that compared every failure with every path would run out of the test's time.
+test "retrying years of unreadable logs takes time in proportion to them" {
+  paths: List<Text> = List.filled_by(100_000, at => "archive/region{at % 20}/{at / 20}.csv")
+  failures = Map.of(paths, path => (copy path, FsError.denied))
+  var ledger = Ledger { tree: Tree { top: "logs", suffixes: [".csv"] }, unreadable: failures }
+  ledger.record_failures(paths, failures)
+  expect ledger.unreadable.size == paths.size and Log.lines.is_empty()
+}
