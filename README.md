@@ -93,3 +93,4 @@ disk call in turn, simulate faults as the loop runs, and overflow the real kerne
 | src/fit | Points, exact totals, pooling, the tree that keeps the fit incremental, and batches of changes to it |
 | src/logs | The format of a line, which files are logs, and what each has contributed |
 | src/watch | The loop that waits for changes, and the curve's file |
+| slow | A test of a tree of 80,000 logs, which takes a minute: `slow/many_files.py tmp/calibrate` |

@@ -127,7 +127,7 @@ pub fn Ledger.reconcile(edit self, paths: [Text], edit feed: Feed) {
     }
 
     if found.logs.has(name) { continue }
-    is_hidden_by_failure = found.failures.any((path, _) => listing.is_within(name, path))
+    is_hidden_by_failure = listing.is_within_any(name, path => found.failures.has(path))
     @withdraw(name, if is_hidden_by_failure { :unreadable } else { :removed }, edit feed)
   }
 
@@ -195,7 +195,8 @@ fn Ledger.record_failures(edit self, paths: [Text], failures: Map<Text, FsError>
     }
   }
 
-  @unreadable.retain((name, _) => not paths.any(path => listing.is_within(name, path)))
+  looked_at = Set.of(paths)
+  @unreadable.retain((name, _) => not listing.is_within_any(name, path => looked_at.has(path)))
   for path, reason in failures { @unreadable[path] = reason }
 }
 

@@ -27,6 +27,18 @@ internal fn is_within(name: Str, path: Str) -> Bool {
   path.is_empty() or rest.is_empty() or rest.starts_with("/")
 }
 
+// Whether `name` lies within any path that `is_listed`. It asks only about `name` and the folders
+// above it, so it takes no longer if a whole tree is listed.
+internal fn is_within_any(name: Str, is_listed: fn(Str) -> Bool) -> Bool {
+  var path = name
+  while not is_listed(path) {
+    (folder, some(_)) = path.cut_last('/') else return is_listed("")
+    path = folder
+  }
+
+  true
+}
+
 // Whether a failure shows that there's no log at a path, as opposed to one that can't be read.
 internal fn means_gone(reason: FsError) -> Bool {
   reason is :missing | :not_folder | :is_folder | :not_file | :link

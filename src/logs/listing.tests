@@ -61,3 +61,19 @@ test "a log isn't taken for removed because the tree's path has left its pinned 
 
 expect is_within("eu/1.csv", "eu") and is_within("eu", "eu") and is_within("eu", "")
 expect not is_within("europe/4.csv", "eu") and not is_within("eu", "eu/1.csv")
+
+type Piece = a | b | slash
+
+fn spelled(pieces: [Piece]) -> Text {
+  pieces.map(piece => if piece is :slash { "/" } else { "{piece}" }).join("")
+}
+
+test "asking about the folders above a name agrees with asking about each path" (
+  name: List<Piece>,
+  others: List<List<Piece>>,
+  prefix_size: u8,
+) {
+  text = spelled(name)
+  paths = others.map(other => spelled(other)) + [text.first_bytes(prefix_size)]
+  expect is_within_any(text, path => paths.has(path)) == paths.any(path => is_within(text, path))
+}
