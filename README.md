@@ -49,8 +49,8 @@ These hold of the fit in memory, after any additions and withdrawals:
 - Adding or withdrawing a point changes the totals at its score by just that point, and no others.
 - The blocks are those of a fit from scratch, and depend only on the points that remain. No block
   stays merged if its lower scores have a lower rate than the rest.
-- Each point that's added or withdrawn pools at most one leaf of the tree again, apart from when the
-  tree is rebalanced.
+- Each point that's added or withdrawn reopens at most 64 of the earlier scores, apart from when the
+  fit's search tree is rebalanced. Joining the blocks up again afterward isn't counted.
 
 These hold of the way from the logs to the fit:
 - The fit holds just the points that are remembered for the logs, whichever call to the disk fails.

@@ -17,6 +17,8 @@ pub type Fit { root: Node }
 type Node { size: Size, blocks: List<Block>, shape: Shape }
   claim scores_rise(entries_in(@shape)) and all_positive(entries_in(@shape))
   claim as_pools(@blocks) == from_scratch(entries_in(@shape))
+  // Otherwise "a change reopens one leaf" could mean the whole history.
+  claim if @shape is :leaf(entries) { entries.size <= 64 }
   claim if @shape is :branch(split, lower, upper) {
     is_split_at(split, entries_in(lower.shape), entries_in(upper.shape))
   }
