@@ -5,9 +5,25 @@
   fit covers the points on disk. Here the name decides. `eu.log` rotated to `eu.log.1` no longer has
   a log's suffix, so its points go. Renamed to `eu-old.log`, it still counts.
 - **Does a last line with no newline count?** Here it doesn't, since `0.5,1,2` may be the start of
-  `0.5,1,25`. So an export that leaves out its final newline loses its last point.
+  `0.5,1,25`. So an export that leaves out its final newline loses its last point, and `--once`
+  still exits with 0. Only a rescan's count of unfinished lines shows it. It could count under
+  `--once`.
 - **What of a log that's there but can't be read?** Here its points are withdrawn until it can be,
   since nothing shows that they're still in it. The program's log says so, but the curve doesn't.
+  A folder counts too, so an unreadable `lost+found` makes every `--once` fail.
+- **Should a file with two hard links count twice?** Here it does. If it's truncated through one
+  name, its points stay under the other until the next rescan, up to 10 minutes by default. It could
+  count once, under either name.
+- **Should symbolic links in the tree be followed?** Here they aren't, so that `latest.csv` doesn't
+  count twice. But a region that's linked to another disk is left out with no warning.
+- **Are nine places enough for a weight?** Smaller parts are rounded with no warning, which matters
+  if weights are scaled to add up to 1. A hit of 0.0000000014 and a miss of 0.0000000015 get a rate
+  of 0.333, and not 0.483.
+- **Should a header choose the columns?** Here it doesn't. `outcome,score,weight` is logged as one
+  malformed line, and the rows below it are then fitted with their scores and outcomes swapped. Such
+  a file could be refused whole.
+- **Does the line after a hole count?** If a log is truncated while a writer that doesn't append has
+  it open, its next line follows a run of zero bytes. Here that one line is malformed.
 
 ## Rules that must always hold
 1. The fitted rate never goes down as the score goes up.
@@ -36,8 +52,8 @@
 - Hidden files and folders, symbolic links and pipes in the tree are ignored. A file with two hard
   links counts under each name, but a change through one shows under the other only at a rescan.
 - A file that changes in any way but an append is logged as withdrawn whole, and is then read again.
-- A log or folder that can't be read is retried every 5 seconds. The curve waits for the first retry,
-  and after that is written without it. `--once` writes no curve, and exits with 1.
+- A log or folder that can't be read is retried every 5 seconds. The curve waits for the first
+  retry, and after that is written without it. `--once` writes no curve, and exits with 1.
 - A tree that's missing at the start is an error. One that goes later counts as unreadable, so the
   curve is empty until it's back.
 - If LOGS comes to lead elsewhere, as when a link is repointed, it's rescanned within 5 seconds.
@@ -45,5 +61,6 @@
 - If the first curve can't be written, the program exits with 1. Later, it tries again within 5
   seconds, and logs that once in each 5. Each rescan writes the curve, even if nothing has changed.
 - Nothing but the curve is saved, so each start reads the whole tree.
-- A wrong command line exits with 2. That includes a CURVE that's a link into the tree, even to a file
-  that isn't there yet. One that comes to lead there later counts as a curve that can't be written.
+- A wrong command line exits with 2. That includes a CURVE that's a link into the tree, even to a
+  file that isn't there yet. One that comes to lead there later counts as a curve that can't be
+  written.

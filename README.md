@@ -39,18 +39,19 @@ and malformed lines are logged to standard error. NOTES.md has the finer rules.
 With 10 million different scores in 200 files, it starts in 7 s and holds about 1.2 GB, and an append
 shows in the curve after 55 ms, of which 50 are a wait for more events. To be sure that a change was
 only an append, it checksums that one file again. A very large file is slower for that, and so is a
-curve with very many blocks.
+curve with very many blocks, which needs more memory too: 2.6 GB for 2 million of them.
 
 ## What's proved
 These hold of the fit in memory, after any additions and withdrawals:
-- The rates rise with the score, and blocks don't overlap. Rounding never puts two rates out of order.
+- The rates rise with the score, and blocks don't overlap. Rounding never puts two rates out of
+  order.
 - Every point is in a block, and a block's count, weight and weighted outcomes are those of exactly
   the points inside it. Its rate is their weighted mean, to the nearest billionth.
 - Adding or withdrawing a point changes the totals at its score by just that point, and no others.
 - The blocks are those of a fit from scratch, and depend only on the points that remain. No block
   stays merged if its lower scores have a lower rate than the rest.
-- Each point that's added or withdrawn reopens at most 64 of the earlier scores, apart from when the
-  fit's search tree is rebalanced. Joining the blocks up again afterward isn't counted.
+- Each point that's added or withdrawn reopens at most one leaf of the fit's search tree, and a leaf
+  has at most 64 scores. That doesn't count rebalancing, or joining the blocks up again afterward.
 
 These hold of the way from the logs to the fit:
 - The fit holds just the points that are remembered for the logs, whichever call to the disk fails.
@@ -75,9 +76,10 @@ The proofs don't rule out a panic. That no total overflows, and that a withdrawa
 a negative count or weight, is checked on every change.
 
 ## What's only tested
-- **Which paths are looked at, and when:** following events, rescanning on time, retrying, and
-  keeping up with a writer that never pauses. So is when a save is asked for, and that a rescan puts
-  back a curve that someone removed or changed.
+- **Which paths are looked at, and when:** following events, rescanning on time, retrying, noticing
+  that LOGS leads to another folder, and keeping up with a writer that never pauses. So is when a
+  save is asked for, and that a rescan puts back a curve that someone removed or changed.
+- **What's logged,** and that the program goes quiet even if its own log is in the tree.
 - **What's in the tree:** which files are logs, listing and opening them, leaving alone the logs
   outside a path that's looked at, and telling whether the curve's path leads into the tree.
 - **The formats:** parsing one line, ordering scores, and the curve's text.
