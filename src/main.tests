@@ -33,6 +33,46 @@ test "the logs of a tree are fitted together" with scenarios {
   })
 }
 
+// Runs --once on a tree that has just `files`, and returns what it logged.
+fn expect_rows(files: [(Text, Text)], rows: [Str]) -> Text {
+  var logged = ""
+  scenarios.run(main, autostart: false, () => {
+    for (name, text) in files { write_file("logs/{name}", text) }
+    run = run_command("--once logs curve")
+    expect run.exit_code == 0 and read_file("curve") == "{header}{rows.join("\n")}\n"
+    logged = run.stderr
+  })
+
+  logged
+}
+
+test "a header gives the order of the lines below it, and gets no warning" with scenarios {
+  logged = expect_rows(
+    [("eu.csv", "outcome,score,weight\n0,0.1,1\n1,0.9,1\n0,0.3,2\n")],
+    ["0.1,0.3,0.000000000,3,2", "0.9,0.9,1.000000000,1,1"],
+  )
+  expect not logged.contains("warn")
+}
+
+test "a header's order lasts until the next header, and only in its own log" with scenarios {
+  joined = "0.1,0,1\nweight,outcome,score\n3,1,0.2\nscore,outcome,weight\n0.3,0,1\n"
+    + "score,weight,outcome\n0.8,2,1\n"
+  _ = expect_rows(
+    [("a.csv", joined), ("b.csv", "0.9,1,0.5\n")],
+    ["0.1,0.1,0.000000000,1,1", "0.2,0.3,0.750000000,4,2", "0.8,0.9,1.000000000,2.5,2"],
+  )
+}
+
+test "a header may be quoted or in capitals, and other names change no order" with scenarios {
+  export = "\u{feff}\"Outcome\",\"Weight\",\"Score\"\r\n0,2,0.25\r\nlabel,prediction,weight\r\n"
+    + "1,1,0.25\r\nscore,score,weight\r\n# score,outcome,weight\r\n1,4,7\r\n"
+  logged = expect_rows(
+    [("a.csv", export), ("b.log", "WEIGHT\tscore\toutcome\n5 0.5 0.5\n")],
+    ["0.25,0.25,0.333333333,3,2", "0.5,0.5,0.500000000,5,1", "7,7,1.000000000,4,1"],
+  )
+  expect logged.count("warn: malformed line") == 2
+}
+
 test "--suffix chooses the logs" with scenarios {
   with_logs(() => {
     expect run_command("--once logs curve --suffix .txt").exit_code == 0

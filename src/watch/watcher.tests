@@ -61,6 +61,18 @@ test "an append is folded in without a rescan" {
   })
 }
 
+test "a header gives the order of appended lines, until it's cut" {
+  io.remove_tree("logs/us")
+  io.save("logs/eu/a.csv", "outcome,score,weight\n")
+  while_watching(() => {
+    io.append_lines("logs/eu/a.csv", "1,0.4,2\n")
+    expect curve_after(100ms) == "0.4,0.4,1.000000000,2,1"
+    io.open_to_write("logs/eu/a.csv").resize(0)
+    io.append_lines("logs/eu/a.csv", "1,0.4,2\n")
+    expect curve_after(100ms) == "1,1,0.400000000,2,1"
+  })
+}
+
 fn bytes_read() -> Int {
   Disk.read_at_yielding.calls.sum(call => if call.result is some(:ok(count)) { count } else { 0 })
 }
