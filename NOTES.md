@@ -19,9 +19,6 @@
 - **Are nine places enough for a weight?** Smaller parts are rounded with no warning, which matters
   if weights are scaled to add up to 1. A hit of 0.0000000014 and a miss of 0.0000000015 get a rate
   of 0.333, and not 0.483.
-- **Should a header choose the columns?** Here it doesn't. `outcome,score,weight` is logged as one
-  malformed line, and the rows below it are then fitted with their scores and outcomes swapped. Such
-  a file could be refused whole.
 - **Does the line after a hole count?** If a log is truncated while a writer that doesn't append has
   it open, its next line follows a run of zero bytes. Here that one line is malformed.
 
@@ -35,6 +32,8 @@
    the event was missed.
 5. A dashboard never reads half a curve, and the logs are never changed.
 6. A bad line or an unreadable file is logged, and doesn't stop the rest from being followed.
+7. A line is read in the order of the nearest header above it in its own log, however the bytes
+   arrived.
 
 ## Other rules
 - There's one curve for the whole tree, and not one for each region.
@@ -44,8 +43,8 @@
 - Scores are 64-bit floats. Outcomes and weights are rounded to nine places before their ranges are
   checked, so a weight that rounds to 0 is malformed. One with more places is read as a float first,
   so only its first 15 digits are sure to count.
-- Blank lines, lines that begin with `#`, the header `score,outcome,weight`, a byte-order mark and a
-  carriage return are skipped without a warning. Fields can't be quoted.
+- Blank lines, lines that begin with `#`, headers, a byte-order mark and a carriage return are
+  skipped without a warning. Only a header's fields can be quoted.
 - A line of more than 64 KiB is malformed.
 - A file's first 20 malformed lines are named. The count of the rest is logged when it reaches 1, 2,
   4 and so on, and each rescan logs the total for the tree.

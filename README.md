@@ -33,8 +33,15 @@ Cut the log to its first two lines, and 0.2 gets a block of its own, with a rate
 
 A line is `score,outcome,weight`, separated by commas or by whitespace, and counts once its newline
 is written. The score is any finite number, the outcome is from 0 to 1, and the weight is from
-0.000000001 to 1,000,000,000. The curve's file has to be outside the tree. Withdrawn files, rescans
-and malformed lines are logged to standard error. NOTES.md has the finer rules.
+0.000000001 to 1,000,000,000.
+
+A header changes the order of the lines below it in its log, until the next header. Its three fields
+are `score`, `outcome` and `weight`, each once, in any order and letter case, and each may be in
+double quotes. No other names are understood: `label,prediction,weight` is a malformed line, and the
+lines below it are still read in the order that held before it.
+
+The curve's file has to be outside the tree. Withdrawn files, rescans and malformed lines are logged
+to standard error. NOTES.md has the finer rules.
 
 With 10 million different scores in 200 files, it starts in 7 s and holds about 1.2 GB, and an append
 shows in the curve after 55 ms, of which 50 are a wait for more events. To be sure that a change was
@@ -57,7 +64,7 @@ These hold of the way from the logs to the fit:
 - The fit holds just the points that are remembered for the logs, whichever call to the disk fails.
   What's withdrawn for a file is exactly what was added for it.
 - The points that are remembered for a log are what the parser makes of each finished line that was
-  read, however the bytes were cut into appends.
+  read, in the order of the nearest header above it, however the bytes were cut into appends.
 - Once a log has been read, they're the points that are in its file and no others, whatever it held
   before. That's if the file holds still meanwhile, and a rewrite doesn't happen to have the same
   64-bit checksum as what it replaced.
@@ -82,7 +89,7 @@ a negative count or weight, is checked on every change.
 - **What's logged,** and that the program goes quiet even if its own log is in the tree.
 - **What's in the tree:** which files are logs, listing and opening them, leaving alone the logs
   outside a path that's looked at, and telling whether the curve's path leads into the tree.
-- **The formats:** parsing one line, ordering scores, and the curve's text.
+- **The formats:** parsing one line or header, ordering scores, and the curve's text.
 - **That an append is cheap:** it reads no other log and lists no folder, and the fit's work hardly
   grows with the history. The built program's CPU time and reads are measured on two million scores.
 

@@ -1,7 +1,7 @@
 // What has been read of one log so far.
 import xxh
 import /src/fit/points { Point }
-import ./lines { Problem }
+import ./lines { Line, Order, Problem }
 
 part proofs/contents
 
@@ -14,12 +14,13 @@ internal type Contents {
   internal readonly malformed_count: Size = 0,
   hash: xxh.Xxh64 = xxh.Xxh64.new(),
   line_count: Size = 0,
+  order: Order = lines.usual_order,
   // The bytes since the last newline, or none if there have been too many.
   unfinished: List<u8>? = List<u8>(),
   // All that has been read.
   internal readonly bytes: ProofOnly<List<u8>> = proof_only([]),
 }
-  claim @size == @bytes.size and @points == points_in(@bytes)
+  claim @size == @bytes.size and @points == points_in(@bytes) and @order == order_after(@bytes)
   claim holds_line(@unfinished, last_line(@bytes))
   claim has_hashed(@hash, @bytes)
 
@@ -29,7 +30,22 @@ internal data Malformed { line_number: Size, problem: Problem }
 internal spec fn points_in(bytes: [u8]) -> [Point] {
   last = bytes.last() else return []
   before = bytes[..bytes.size - 1]
-  if last == '\n' { points_in(before) + points_on(last_line(before)) } else { points_in(before) }
+  if last == '\n' and reading_of(last_line(before), order_after(before)) is :point(point) {
+    points_in(before) + [point]
+  } else {
+    points_in(before)
+  }
+}
+
+// The order that the last finished header in `bytes` gives.
+spec fn order_after(bytes: [u8]) -> Order {
+  last = bytes.last() else return lines.usual_order
+  before = bytes[..bytes.size - 1]
+  if last == '\n' and reading_of(last_line(before), order_after(before)) is :header(order) {
+    order
+  } else {
+    order_after(before)
+  }
 }
 
 // The bytes after the last newline.
@@ -38,8 +54,9 @@ spec fn last_line(bytes: [u8]) -> [u8] {
   if last == '\n' { [] } else { last_line(bytes[..bytes.size - 1]) + [last] }
 }
 
-spec fn points_on(line: [u8]) -> [Point] {
-  if line.size <= 64 * 1024 and lines.parse(line) returns some(point) { [point] } else { [] }
+// A malformed line has no more effect than a blank one.
+spec fn reading_of(line: [u8], order: Order) -> Line {
+  if line.size <= 64 * 1024 and lines.parse(line, order) returns parsed { parsed } else { :blank }
 }
 
 spec fn holds_line(unfinished: List<u8>?, line: [u8]) -> Bool {
@@ -83,18 +100,24 @@ internal fn Contents.add(edit self, bytes: [u8], on_malformed: fn(Malformed)) {
   spec var done = @bytes
   while rest.find('\n') is some(end) {
     invariant done + rest == old @bytes + bytes
-    invariant @points == points_in(done) and holds_line(@unfinished, last_line(done))
+    invariant @points == points_in(done) and @order == order_after(done)
+    invariant holds_line(@unfinished, last_line(done))
 
     proof line_ends(done, rest[..end])
     extend_line(edit @unfinished, rest[..end])
     @line_count += 1
-    point = finish_line(edit @unfinished) catch problem {
+    line = finish_line(edit @unfinished, @order) catch problem {
       @malformed_count += 1
       on_malformed(Malformed { line_number: @line_count, problem })
-      none
+      :blank
     }
 
-    if point is some(found) { @points.push(found) }
+    match line {
+      :blank => {}
+      :header(order) => @order = order
+      :point(point) => @points.push(point)
+    }
+
     spec done = done + rest[..end] + ['\n']
     rest = rest[end + 1..]
   }
@@ -109,17 +132,17 @@ fn extend_line(edit unfinished: List<u8>?, bytes: [u8]) {
   if line.size + bytes.size <= max_line_bytes { line.extend(bytes) } else { unfinished = none }
 }
 
-fn finish_line(edit unfinished: List<u8>?) -> Point? {
+fn finish_line(edit unfinished: List<u8>?, order: Order) -> Line {
   edit line = unfinished else {
     unfinished = List<u8>()
     fail Problem.too_long
   }
 
-  point = lines.parse(line) catch problem {
+  parsed = lines.parse(line, order) catch problem {
     line.clear()
     fail problem
   }
 
   line.clear()
-  point
+  parsed
 }

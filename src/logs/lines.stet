@@ -1,4 +1,4 @@
-// The format of one line of a log: a score, an outcome and a weight.
+// The format of one line of a log: a score, an outcome and a weight, or a header that names them.
 import /src/fit/points { Exact, Outcome, Point, Weight }
 
 internal table Problem | message: LogLine {
@@ -10,40 +10,58 @@ internal table Problem | message: LogLine {
   bad_weight           | "the weight isn't a number from 0.000000001 to 1000000000"
 }
 
+type Position = Int where 0 <= it < 3
+
+// Which of a line's fields holds each value.
+internal data Order { score: Position, outcome: Position, weight: Position }
+
+// The order of the lines before any header.
+internal const usual_order = Order { score: 0, outcome: 1, weight: 2 }
+
+// A comment counts as blank.
+internal type Line = blank | header(Order) | point(Point)
+
 const byte_order_mark: [u8] = [0xef, 0xbb, 0xbf]
 
-// Returns none for a blank line, a comment or a header. A header and its byte-order mark may come
-// anywhere, as they do when exports are joined.
-internal fn parse(line: [u8]) -> Point? {
+// A header and its byte-order mark may come anywhere, as they do when exports are joined.
+internal fn parse(line: [u8], order: Order) -> Line {
   bytes = (line.strip_prefix(byte_order_mark) else line).trim()
-  if bytes.is_empty() or bytes.starts_with("#") { return none }
+  if bytes.is_empty() or bytes.starts_with("#") { return :blank }
   text = bytes.utf8() else fail Problem.not_utf8
-  (score, outcome, weight) = split_fields(text) else fail Problem.not_three_fields
-  if is_header(score, outcome, weight) { return none }
+  fields = split_fields(text) else fail Problem.not_three_fields
+  score = fields[order.score].to_float()
+    else return :header(parse_header(fields) else fail Problem.bad_score)
 
-  Point {
-    score: points.score_of(score.to_float() else fail Problem.bad_score),
-    outcome: parse_outcome(outcome) else fail Problem.bad_outcome,
-    weight: parse_weight(weight) else fail Problem.bad_weight,
-  }
+  :point(Point {
+    score: points.score_of(score),
+    outcome: parse_outcome(fields[order.outcome]) else fail Problem.bad_outcome,
+    weight: parse_weight(fields[order.weight]) else fail Problem.bad_weight,
+  })
 }
 
 // Fields are separated by commas, or if the line has none, by spaces and tabs.
-fn split_fields(line: Str) -> (Str, Str, Str)? {
+fn split_fields(line: Str) -> [Str; 3]? {
   (first, some(rest)) = line.cut(',') else {
-    [score, outcome, weight] = line.words().list() else return none
-    return (score, outcome, weight)
+    [first, second, third] = line.words().list() else return none
+    return [first, second, third]
   }
 
   (second, some(third)) = rest.cut(',') else return none
   if third.has(',') { return none }
-  (first.trim(), second.trim(), third.trim())
+  [first.trim(), second.trim(), third.trim()]
 }
 
-fn is_header(first: Str, second: Str, third: Str) -> Bool {
-  first.equals_no_case_ascii("score")
-    and second.equals_no_case_ascii("outcome")
-    and third.equals_no_case_ascii("weight")
+// Three fields that have all three names have each just once.
+fn parse_header(fields: [Str; 3]) -> Order? {
+  Order {
+    score: try fields.find_where(field => is_name(field, "score")),
+    outcome: try fields.find_where(field => is_name(field, "outcome")),
+    weight: try fields.find_where(field => is_name(field, "weight")),
+  }
+}
+
+fn is_name(field: Str, name: Str) -> Bool {
+  (field.strip_prefix("\"")?.strip_suffix("\"") else field).equals_no_case_ascii(name)
 }
 
 fn parse_outcome(field: Str) -> Outcome? { Outcome.of(try parse_rounded(field)) }

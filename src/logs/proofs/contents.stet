@@ -5,6 +5,7 @@ proof fn line_goes_on(done: [u8], more: [u8]) {
   require not more.has('\n')
   claim last_line(done + more) == last_line(done) + more
   claim points_in(done + more) == points_in(done)
+  claim order_after(done + more) == order_after(done)
 
   if more.size > 0 { line_goes_on(done, more[..more.size - 1]) }
 }
@@ -12,7 +13,12 @@ proof fn line_goes_on(done: [u8], more: [u8]) {
 proof fn line_ends(done: [u8], more: [u8]) {
   require not more.has('\n')
   claim last_line(done + more + ['\n']).size == 0
-  claim points_in(done + more + ['\n']) == points_in(done) + points_on(last_line(done) + more)
+
+  spec line = reading_of(last_line(done) + more, order_after(done))
+  claim points_in(done + more + ['\n'])
+    == if line is :point(point) { points_in(done) + [point] } else { points_in(done) }
+  claim order_after(done + more + ['\n'])
+    == if line is :header(order) { order } else { order_after(done) }
 
   line_goes_on(done, more)
 }
