@@ -106,6 +106,16 @@ test "the summary counts logs, points, malformed and unfinished lines, and failu
     == Summary { logs: 2, points: 3, malformed_lines: 2, unfinished_lines: 1, unreadable: 1 }
 }
 
+test "a file with two names is one log, and a copy is another" {
+  write("eu/a.csv", "1,0,1\nbad\n2,0")
+  file_details.make_hard_link("logs/eu/a.csv", "logs/latest.csv")
+  io.copy_file("logs/eu/a.csv", "logs/copy.csv")
+  var follower = Follower.new()
+  _ = follower.look_at("")
+  expect follower.ledger.summary()
+    == Summary { logs: 2, points: 2, malformed_lines: 2, unfinished_lines: 2 }
+}
+
 test "whichever call to the disk fails, no stale point stays, and a retry recovers" {
   var follower = following("1,0,1\n")
   write("eu/a.csv", "2,0,1\n3,0,1\n")

@@ -156,6 +156,26 @@ test "however a file's points go, the block that they merged splits" {
   })
 }
 
+test "a log with two names counts once, changes through either and goes with the last" {
+  io.remove_tree("logs/us")
+  io.remove("logs/eu/a.csv")
+  io.save("logs/eu/d.csv", "0.1,0,1\n0.2,1,1\n0.3,0,3\n")
+  first = "0.1,0.1,0.000000000,1,1"
+  while_watching(() => {
+    file_details.make_hard_link("logs/eu/d.csv", "logs/latest.csv")
+    expect curve_after(100ms) == "{first} 0.2,0.3,0.250000000,4,2"
+    io.open_to_write("logs/latest.csv").resize(16)
+    expect curve_after(100ms) == "{first} 0.2,0.2,1.000000000,1,1"
+    io.remove("logs/eu/d.csv")
+    expect curve_after(100ms) == "{first} 0.2,0.2,1.000000000,1,1"
+    expect not was_logged("reason=removed")
+    io.append_lines("logs/latest.csv", "0.9,1,2\n")
+    expect curve_after(100ms) == "{first} 0.2,0.9,1.000000000,3,2"
+    io.remove("logs/latest.csv")
+    expect curve_after(100ms) == ""
+  })
+}
+
 test "lost events lead to a rescan" {
   while_watching(() => {
     Fs.files["logs/us/b.csv"] = []  // This has no event.
