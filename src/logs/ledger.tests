@@ -1,5 +1,6 @@
 import file_details
 import system { FakeDisk, FakeLog }
+import tasks
 import /src/fit/fit { Fit }
 import /src/fit/points
 
@@ -13,9 +14,11 @@ fn Follower.new() -> Follower {
 }
 
 // Returns the number of changes that were reported.
-fn Follower.look_at(edit self, path: Str) -> Int {
+fn Follower.look_at(edit self, path: Str) -> Int { @look_at_all([path]) }
+
+fn Follower.look_at_all(edit self, paths: [Text]) -> Int {
   var feed = Feed.new(Fit.new())
-  @ledger.reconcile([path], edit feed)
+  @ledger.reconcile(paths, edit feed)
   changes = feed.batch
   for change in changes {
     score = points.value_of(change.score)
@@ -160,4 +163,152 @@ test "retrying years of unreadable logs takes time in proportion to them" {
   var ledger = Ledger { tree: Tree { top: "logs", suffixes: [".csv"] }, unreadable: failures }
   ledger.record_failures(paths, failures)
   expect ledger.unreadable.size == paths.size and Log.lines.is_empty()
+}
+
+table Place | path: Text   | is_log: Bool {
+  monday    | "eu/1.csv"   | true
+  tuesday   | "eu/2.csv"   | true
+  latest    | "latest.csv" | true
+  today     | "today.csv"  | true
+  rotated   | "1.csv.old"  | false
+}
+
+type Edit =
+  | append(Place)
+  | cut(Place)
+  | replace(Place)
+  | link(Place, to: Place)
+  | rename(Place, to: Place)
+  | remove(Place)
+  | remove_folder
+
+type Step = change(Edit) | deliver_one_event | deliver_events(meanwhile: List<Edit>)
+
+// Changes the tree, and keeps its own account of what's in it. Every point has a different score.
+type Writer {
+  files: List<List<F64>> = [],
+  file_at: Map<Place, Size> = Map(),
+  last_score: F64 = 0.0,
+  events: List<Text> = [],
+  // The names that may not have been seen yet, and whether each has been written through.
+  unseen: Map<Place, Bool> = Map(),
+}
+
+fn Writer.apply(edit self, change: Edit) {
+  top = io.Folder.open_to_edit("logs")
+  top.make_folders("eu")
+  match change {
+    :append(place) => {
+      if not @file_at.has(place) { return @apply(:replace(place)) }
+      @last_score += 1.0
+      top.append_lines(place.path, "{@last_score},1,1\n")
+      @files[@file_at[place]].push(@last_score)
+      @note_write(place)
+    }
+    :cut(place) => {
+      edit scores = @files[@file_at.get(place) else return]
+      _ = scores.pop()
+      top.open_to_write(place.path).resize(scores.sum(score => "{score},1,1\n".size))
+      @note_write(place)
+    }
+    :replace(place) => {
+      @last_score += 1.0
+      top.save(place.path, "{@last_score},1,1\n")
+      @files.push([@last_score])
+      @note_name(place, @files.size - 1)
+    }
+    :link(place, to) => {
+      file = @file_at.get(place) else return
+      if @file_at.get(to) == file { return }
+      top.remove(to.path)
+      file_details.make_hard_link_in(top, place.path, to.path)
+      @note_name(to, file)
+    }
+    :rename(place, to) => {
+      file = @file_at.get(place) else return
+      if @file_at.get(to) == file { return }
+      top.rename(place.path, to.path)
+      @note_name(place, none)
+      @note_name(to, file)
+    }
+    :remove(place) => {
+      top.remove(place.path)
+      @note_name(place, none)
+    }
+    :remove_folder => {
+      top.remove_tree("eu")
+      for place in [Place.monday, Place.tuesday] { @rebind(place, none) }
+      @events.push("eu")
+    }
+  }
+}
+
+// A change through a name that isn't a log's may wait for a rescan, which looks at "".
+fn Writer.note_write(edit self, place: Place) {
+  @events.push(if place.is_log { place.path } else { "" })
+  if @unseen.has(place) { @unseen[place] = true }
+}
+
+fn Writer.note_name(edit self, place: Place, file: Size?) {
+  @rebind(place, file)
+  @events.push(place.path)
+}
+
+// So may a change through a name that's gone before it was seen.
+fn Writer.rebind(edit self, place: Place, file: Size?) {
+  if @unseen.get(place) == true { @events.push("") }
+  @unseen[place] = false
+  if file is some(index) { @file_at[place] = index } else { _ = @file_at.swap_remove(place) }
+}
+
+fn Writer.logs(self) -> List<List<F64>> {
+  named = Set.of(@file_at.filter_map((place, file) => if place.is_log { file } else { none }))
+  named.map(file => @files[file])
+}
+
+fn deliver_events(edit writer: Writer, edit follower: Follower, meanwhile: [Edit]) {
+  paths = replace(edit writer.events, [])
+  follower = tasks.all(
+    () => {
+      for change in meanwhile {
+        _ = tasks.yield_now()  // The follower goes on as far as its next read.
+        writer.apply(change)
+      }
+    },
+    () => {
+      var looking = copy follower
+      _ = looking.look_at_all(paths)
+      looking
+    },
+  ).1
+
+  _ = follower.look_at_all(replace(edit writer.events, []))
+  writer.unseen.clear()
+  expect follower.scores == writer.logs().flat_map(scores => scores).sorted_by(score => score)
+  expect follower.ledger.summary()
+    == Summary { logs: writer.logs().size, points: follower.scores.size }
+}
+
+test "however files are named and changed, each point on disk counts once" (steps: List<Step>) {
+  io.make_folders("logs")
+  var writer = Writer {}, follower = Follower.new()
+  if each(false, true) {
+    for change in [Edit.append(:monday), :link(:monday, :latest), :append(:tuesday)] {
+      writer.apply(change)
+    }
+
+    deliver_events(edit writer, edit follower, [])
+  }
+
+  for step in steps {
+    match step {
+      :change(change) => writer.apply(change)
+      :deliver_one_event => if not writer.events.is_empty() {
+        _ = follower.look_at(writer.events.remove(0))
+      }
+      :deliver_events(meanwhile) => deliver_events(edit writer, edit follower, meanwhile)
+    }
+  }
+
+  deliver_events(edit writer, edit follower, [])
 }
