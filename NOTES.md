@@ -11,9 +11,6 @@
 - **What of a log that's there but can't be read?** Here its points are withdrawn until it can be,
   since nothing shows that they're still in it. The program's log says so, but the curve doesn't.
   A folder counts too, so an unreadable `lost+found` makes every `--once` fail.
-- **Should a file with two hard links count twice?** Here it does. If it's truncated through one
-  name, its points stay under the other until the next rescan, up to 10 minutes by default. It could
-  count once, under either name.
 - **Should symbolic links in the tree be followed?** Here they aren't, so that `latest.csv` doesn't
   count twice. But a region that's linked to another disk is left out with no warning.
 - **Are nine places enough for a weight?** Smaller parts are rounded with no warning, which matters
@@ -34,6 +31,8 @@
 6. A bad line or an unreadable file is logged, and doesn't stop the rest from being followed.
 7. A line is read in the order of the nearest header above it in its own log, however the bytes
    arrived.
+8. Each point on disk counts once, and one that was cut or replaced stays under none of the file's
+   names.
 
 ## Other rules
 - There's one curve for the whole tree, and not one for each region.
@@ -48,8 +47,12 @@
 - A line of more than 64 KiB is malformed.
 - A file's first 20 malformed lines are named. The count of the rest is logged when it reaches 1, 2,
   4 and so on, and each rescan logs the total for the tree.
-- Hidden files and folders, symbolic links and pipes in the tree are ignored. A file with two hard
-  links counts under each name, but a change through one shows under the other only at a rescan.
+- Hidden files and folders, symbolic links and pipes in the tree are ignored.
+- A file with several log names is one log, and messages call it by one of them. Its points go with
+  the last name. Copies are separate files, and each counts.
+- A change through any of a file's log names shows at once. One through another name (outside the
+  tree, hidden, without a log's suffix, or gone before it was seen) may wait for a rescan. So may a
+  write by a program that still has the file open under a name that's been removed.
 - A file that changes in any way but an append is logged as withdrawn whole, and is then read again.
 - A log or folder that can't be read is retried every 5 seconds. The curve waits for the first
   retry, and after that is written without it. `--once` writes no curve, and exits with 1.

@@ -40,6 +40,8 @@ are `score`, `outcome` and `weight`, each once, in any order and letter case, an
 double quotes. No other names are understood: `label,prediction,weight` is a malformed line, and the
 lines below it are still read in the order that held before it.
 
+A file counts once, however many hard links to it the tree has.
+
 The curve's file has to be outside the tree. Withdrawn files, rescans and malformed lines are logged
 to standard error. NOTES.md has the finer rules.
 
@@ -68,8 +70,11 @@ These hold of the way from the logs to the fit:
 - Once a log has been read, they're the points that are in its file and no others, whatever it held
   before. That's if the file holds still meanwhile, and a rewrite doesn't happen to have the same
   64-bit checksum as what it replaced.
-- When a path is looked at, nothing at or below it is kept unless it has just been read in that way.
-  Each log that the listing finds there is read and kept, unless that fails.
+- Points are remembered for a file, by the device and inode that it had when it was opened, and not
+  for each of its names. None are kept for a file that has no known name left.
+- When a path is looked at, each file that has a name at or below it, or had one, is kept only if it
+  has just been read in that way. It's always kept if it has a name left and can be read. Each name
+  that the listing finds there is recorded, unless it can't be opened.
 - A rescan tries to start its watch before it reads the tree.
 
 And these hold of the curve's file:
@@ -87,7 +92,7 @@ a negative count or weight, is checked on every change.
   that LOGS leads to another folder, and keeping up with a writer that never pauses. So is when a
   save is asked for, and that a rescan puts back a curve that someone removed or changed.
 - **What's logged,** and that the program goes quiet even if its own log is in the tree.
-- **What's in the tree:** which files are logs, listing and opening them, leaving alone the logs
+- **What's in the tree:** which files are logs, listing and opening them, leaving alone the names
   outside a path that's looked at, and telling whether the curve's path leads into the tree.
 - **The formats:** parsing one line or header, ordering scores, and the curve's text.
 - **That an append is cheap:** it reads no other log and lists no folder, and the fit's work hardly
@@ -100,6 +105,6 @@ disk call in turn, simulate faults as the loop runs, and overflow the real kerne
 | Folder | What it has |
 |-|-|
 | src/fit | Points, exact totals, pooling, the tree that keeps the fit incremental, and batches of changes to it |
-| src/logs | The format of a line, which files are logs, and what each has contributed |
+| src/logs | The format of a line, which files are logs, their names, and what each has contributed |
 | src/watch | The loop that waits for changes, and the curve's file |
 | slow | A test of a tree of 80,000 logs, which takes a minute: `slow/many_files.py tmp/calibrate` |

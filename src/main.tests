@@ -1,4 +1,7 @@
 // These tests run the real main on a simulated machine.
+import file_details
+import io
+import sim
 import server/scenarios {
   CommandResult, check_all_or_nothing, main_host, read_file, remove_file, run_command,
   start_command, wait, write_file,
@@ -153,5 +156,62 @@ test "whatever fails, the curve is the old one or the new one" with scenarios {
   with_logs(() => {
     write_file("curve", header)
     check_all_or_nothing("--once logs curve")
+  })
+}
+
+// Runs `action` on the simulated machine, as another program would.
+fn in_tree(action: fn(io.Folder) fails io.Error) {
+  main_host().run_function(() => action(io.Folder.open_to_edit("logs")) catch e { panic("{e}") })
+}
+
+fn with_linked_log(scene: fn()) {
+  files: [(Str, [u8]); 2] = [("logs/a.csv", "1,0,1\n2,0,1\n"), ("logs/m.csv", "9,1,1\n")]
+  scenarios.run(main, autostart: false, files: files, () => {
+    in_tree(top => file_details.make_hard_link_in(top, "a.csv", "latest.csv"))
+    scene()
+  })
+}
+
+// This is more than a scan of that tree takes.
+const file_operations = 100
+
+// None of these changes a point, and there's a name for each point at all times.
+type Renaming = remove(name: Text) | relink(name: Text) | reuse_inode
+
+fn rename_in(top: io.Folder, renaming: Renaming) {
+  match renaming {
+    :remove(name) => top.remove(name)
+    :relink(name) => {
+      top.remove(name)
+      file_details.make_hard_link_in(top, "m.csv", name)
+    }
+    // Both logs are exported again, and the second gets the inode that the first had.
+    :reuse_inode => {
+      top.remove("latest.csv")
+      top.rename("a.csv", "m.csv")
+      top.save("a.csv", "1,0,1\n2,0,1\n")
+      file = top.open_to_write("m.csv")
+      file.resize(0)
+      file.add("9,1,1\n")
+    }
+  }
+}
+
+// --once has no later event to put a mistake right.
+test "wherever a scan has got to when names change, it counts each file once" with scenarios {
+  name: Text = each("a.csv", "latest.csv")
+  renaming = each(Renaming.remove(name), :relink(name), :reuse_inode)
+  operation = each(1..=file_operations)
+  with_linked_log(() => {
+    (run, renamed) = sim.pause_at_file_operation(
+      operation,
+      1m,
+      () => run_command("--once logs curve"),
+      _ => in_tree(top => rename_in(top, renaming)),
+    )
+
+    if operation == file_operations { expect renamed is none }
+    expect run.exit_code == 0
+    expect read_file("curve") == "{header}1,2,0.000000000,2,2\n9,9,1.000000000,1,1\n"
   })
 }

@@ -16,11 +16,11 @@ HEADER = "min_score,max_score,rate,weight,points"
 def fit_from_disk():
     """Fits the logs in exact fractions. Each block is the longest run that has the lowest mean."""
     by_score = {}
-    for path in Path("logs").rglob("*.csv"):
-        if path.is_file():
-            for line in path.read_text().split("\n")[:-1]:
-                score, outcome, weight = line.split(",")
-                by_score.setdefault(float(score), []).append((Fraction(outcome), Fraction(weight)))
+    files = {path.stat().st_ino: path for path in Path("logs").rglob("*.csv") if path.is_file()}
+    for path in files.values():
+        for line in path.read_text().split("\n")[:-1]:
+            score, outcome, weight = line.split(",")
+            by_score.setdefault(float(score), []).append((Fraction(outcome), Fraction(weight)))
 
     scores, blocks = sorted(by_score), []
     while scores:
@@ -127,6 +127,36 @@ def test_edit_that_keeps_size_and_time(_program):
     expect_current("an edit in place")
 
 
+def test_hard_links(_program):
+    """Two writers change the same files at once, each through its own names."""
+    def write(folder):
+        rng = random.Random(folder)
+        for _ in range(20):
+            with open(f"logs/{folder}/{rng.randrange(3)}.csv", "a") as file:
+                if rng.random() < 0.2:
+                    file.truncate(0)
+                file.write(lines(rng, 3))
+            time.sleep(rng.random() / 50)
+
+    for folder in ["days", "linked"]:
+        os.mkdir(f"logs/{folder}")
+    for day in range(3):
+        Path(f"logs/days/{day}.csv").write_text(lines(random.Random(day), 10))
+        os.link(f"logs/days/{day}.csv", f"logs/linked/{day}.csv")
+    expect_current("hard links")
+    writers = [threading.Thread(target=write, args=[folder]) for folder in ["days", "linked"]]
+    for writer in writers:
+        writer.start()
+    for writer in writers:
+        writer.join()
+    expect_current("changes through both names")
+    Path("logs/days/0.csv").write_text("0.6,1,700\n")
+    shutil.rmtree("logs/days")
+    expect_current("a change through a name that then went")
+    shutil.rmtree("logs/linked")
+    expect_current("the last names")
+
+
 def test_overflowed_queue(program):
     queue_size = int(Path("/proc/sys/fs/inotify/max_queued_events").read_text())
     program.send_signal(signal.SIGSTOP)
@@ -195,6 +225,7 @@ def main():
         test_several_writers(program)
         test_writer_that_never_pauses(program)
         test_edit_that_keeps_size_and_time(program)
+        test_hard_links(program)
         test_overflowed_queue(program)
         test_odd_files(program)
         test_replaced_tree(program)

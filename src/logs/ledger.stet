@@ -3,15 +3,13 @@ pub module
 
 import io
 import logging
-import sorted { SortedMap }
 import system { FsError }
 import xxh
 import /src/fit/feed { Feed }
 import /src/fit/tallies { Measure, point_total }
 import ./contents { Contents }
-import ./listing { Tree }
-
-part proofs/ledger
+import ./listing { FileId, Found, Tree, is_among }
+import ./names { Names }
 
 const chunk_bytes = 1 << 16
 
@@ -22,10 +20,13 @@ const max_lines_named = 20
 // Paths are relative to the top of the tree, which is "".
 pub type Ledger {
   pub readonly tree: Tree,
-  logs: SortedMap<Text, Contents> = SortedMap.new(),
+  names: Names = Names.new(),
+  // A log is a file and not a name, so it counts once however many names it has.
+  logs: Map<FileId, Contents> = Map(),
   unreadable: Map<Text, FsError> = Map(),
 }
-  claim @logs.is_valid()
+  // A log's points go with its last name.
+  claim every id, _ in @logs { @names.has_file(id) }
 
 pub data Summary {
   logs: Int = 0,
@@ -37,9 +38,12 @@ pub data Summary {
 
 type Withdrawal = removed | truncated | replaced | unreadable
 
+// A log whose last name now leads to the file `id`.
+type Replaced { name: Text, id: FileId, log: Contents }
+
 // A total over all the points that are remembered.
 pub spec fn Ledger.total(self, measure: Measure) -> Int {
-  @logs.entries().sum(entry => point_total(entry.value.points, measure))
+  @logs.values().sum(log => point_total(log.points, measure))
 }
 
 // Whether the fit was fed just what the ledger came to remember, less just what it forgot.
@@ -49,33 +53,45 @@ pub spec fn is_in_step(was: Ledger, now: Ledger, feed_was: Feed, feed_now: Feed)
   }
 }
 
+spec fn held_by(replaced: [Replaced], measure: Measure) -> Int {
+  replaced.sum(each => point_total(each.log.points, measure))
+}
+
 // Whether `now` begins with bytes that have the size and the checksum of `was`.
 spec fn seems_appended(was: [u8], now: [u8]) -> Bool {
   was.size <= now.size and xxh.xxh64_spec(now[..was.size], 0) == xxh.xxh64_spec(was, 0)
 }
 
-spec fn Ledger.is_fooled_by(self, name: Str, bytes: [u8]) -> Bool {
-  @logs.get(name) is some(log)
+spec fn Ledger.is_fooled_by(self, id: FileId, bytes: [u8]) -> Bool {
+  @logs.get(id) is some(log)
     and seems_appended(log.bytes, bytes)
     and not log.bytes.is_prefix_of(bytes)
 }
 
-spec fn is_among(name: Str, paths: [Text]) -> Bool {
-  any path in paths { listing.lies_within(name, path) }
+spec fn was_followed(id: FileId) -> Bool {
+  any Ledger.follow(_, followed, _, _, _) returned _ { followed == id }
 }
 
-spec fn was_followed(name: Str) -> Bool {
-  any Ledger.follow(_, followed, _, _) returned _ { followed == name }
+spec fn has_failed(id: FileId) -> Bool {
+  any Ledger.read_through(_, _, tried, _, _) failed _ { tried == id }
 }
 
-spec fn has_failed(name: Str) -> Bool {
-  (any Tree.open(_, opened) failed _ { opened == name })
-    or (any Ledger.follow(_, followed, _, _) failed _ { followed == name })
+spec fn failed_to_open(name: Str) -> Bool {
+  any Tree.open(_, opened) failed _ { opened == name }
 }
 
-spec fn is_same_but_for(name: Str, was: Ledger, now: Ledger) -> Bool {
-  every other: Text {
-    other == name or identical(now.logs.get(other), was.logs.get(other))
+// Whether the file `id` has just been read and is kept, or else isn't kept for a good reason.
+spec fn Ledger.is_current(self, id: FileId) -> Bool {
+  if @logs.has(id) { was_followed(id) } else { has_failed(id) or not @names.has_file(id) }
+}
+
+spec fn is_due(due: Set<FileId>, file: FileId?) -> Bool {
+  if file is some(id) { due.has(id) } else { true }
+}
+
+spec fn is_same_but_for(id: FileId, was: Ledger, now: Ledger) -> Bool {
+  identical(now.names, was.names) and every other: FileId {
+    other == id or identical(now.logs.get(other), was.logs.get(other))
   }
 }
 
@@ -92,7 +108,7 @@ pub fn Ledger.unreadable_paths(self) -> List<Text> { @unreadable.keys() }
 
 pub fn Ledger.summary(self) -> Summary {
   var summary = Summary { unreadable: @unreadable.size }
-  for (_, log) in @logs.pairs() {
+  for _, log in @logs {
     summary.logs += 1
     summary.points += log.points.size
     summary.malformed_lines += log.malformed_count
@@ -107,84 +123,223 @@ pub fn Ledger.summary(self) -> Summary {
 pub fn Ledger.reconcile(edit self, paths: [Text], edit feed: Feed) {
   claim is_in_step(old self, self, old feed, feed)
 
-  // Nothing at or below `paths` is kept unless its file has just been read, without a failure.
+  // Each file that has a name at or below `paths`, or had one, has just been read. It's kept unless
+  // that failed, or it has no name left.
   claim every name: Text {
-    if is_among(name, paths) and @logs.has(name) { was_followed(name) }
+    if is_among(name, paths) and @names.file_of(name) is some(id) { @is_current(id) }
   }
 
-  // Each log that the listing has is read and kept, unless opening or reading it fails.
+  claim every name: Text {
+    if is_among(name, paths) and (old @names).file_of(name) is some(id) { @is_current(id) }
+  }
+
+  // Each log name that the listing has is kept, unless it can't be opened.
   claim any Tree.find_logs(_, asked) returned listed {
     asked == paths
-      and every name in listed.logs { was_followed(name) and @logs.has(name) or has_failed(name) }
+      and every name, _ in listed.logs { @names.file_of(name) is not none or failed_to_open(name) }
   }
 
   var found = @tree.find_logs(paths)
-  known = @logs_within(paths)
-  for name in known {
+  var due = @update_names(paths, found, edit feed)
+  var looked_at = copy paths
+
+  // There's another round only if a name turns out to have changed since it was listed.
+  while not due.is_empty() {
     invariant is_in_step(old self, self, old feed, feed)
-    invariant every other: Text {
-      if is_among(other, paths) and @logs.has(other) { _rest.has(other) or found.logs.has(other) }
+    invariant every name, _ in found.logs {
+      @names.file_of(name) is not none or failed_to_open(name)
     }
 
-    if found.logs.has(name) { continue }
-    is_hidden_by_failure = listing.is_within_any(name, path => found.failures.has(path))
-    @withdraw(name, if is_hidden_by_failure { :unreadable } else { :removed }, edit feed)
-  }
-
-  for name in found.logs {
-    invariant is_in_step(old self, self, old feed, feed)
-    invariant every other: Text {
-      if is_among(other, paths) and @logs.has(other) { _rest.has(other) or was_followed(other) }
-    }
-
-    invariant every other in found.logs {
-      _rest.has(other) or was_followed(other) and @logs.has(other) or has_failed(other)
-    }
-
-    @follow(name, @tree.open(name), edit feed) catch e {
-      is_gone = listing.means_gone(e.reason)
-      @withdraw(name, if is_gone { :removed } else { :unreadable }, edit feed)
-      if not is_gone { found.failures[name] = e.reason }
-    }
-  }
-
-  @record_failures(paths, found.failures)
-}
-
-fn Ledger.logs_within(self, paths: [Text]) -> Set<Text> {
-  claim every name: Text {
-    if is_among(name, paths) and @logs.has(name) { result.has(name) }
-  }
-
-  var names = Set<Text>()
-  for at, path in paths {
-    prove every name: Text {
-      if listing.lies_within(name, path) and @logs.has(name) {
-        has_name(sorted.entries_with_prefix(@logs.entries(), path), name)
-      }
-    } by {
-      if listing.lies_within(name, path) and @logs.has(name) {
-        prefix_finds(@logs.entries(), path, name)
+    invariant every name: Text {
+      if is_among(name, paths) and @names.file_of(name) is some(id) {
+        due.has(id) or @is_current(id)
       }
     }
 
-    for entry in sorted.with_prefix(@logs.iter(), path) {
-      invariant _rest.is_valid() and not _rest.is_reversed()
-      invariant every name: Text {
-        if is_among(name, paths[..at]) and @logs.has(name) { names.has(name) }
+    invariant every name: Text {
+      if is_among(name, paths) and (old @names).file_of(name) is some(id) {
+        due.has(id) or @is_current(id)
+      }
+    }
+
+    round = replace(edit due, Set())
+    for id in round {
+      invariant is_in_step(old self, self, old feed, feed)
+      invariant every name, _ in found.logs {
+        @names.file_of(name) is not none or failed_to_open(name)
       }
 
       invariant every name: Text {
-        if listing.lies_within(name, path) and @logs.has(name) {
-          names.has(name) or has_name(_rest.entries(), name)
+        if is_among(name, paths) and @names.file_of(name) is some(file) {
+          due.has(file) or _rest.has(file) or @is_current(file)
         }
       }
 
-      if listing.is_within(entry.key, path) { names.add(entry.key) }
+      invariant every name: Text {
+        if is_among(name, paths) and (old @names).file_of(name) is some(file) {
+          due.has(file) or _rest.has(file) or @is_current(file)
+        }
+      }
+
+      name = @names.name_of(id) else continue
+      looked_at.push(name)
+      @read_through(name, id, edit due, edit feed) catch e {
+        found.failures[name] = e.reason
+        @withdraw(id, name, :unreadable, edit feed)
+      }
     }
   }
 
-  names
+  @record_failures(looked_at, found.failures)
+}
+
+// Returns the files that have a name at or below `paths`, or had one. A file that has lost a name
+// has to be read again through another, since it may have been changed through that one first.
+fn Ledger.update_names(edit self, paths: [Text], found: Found, edit feed: Feed) -> Set<FileId> {
+  proved require every name, _ in found.logs { is_among(name, paths) }
+  claim is_in_step(old self, self, old feed, feed)
+  claim every name, id in found.logs { @names.file_of(name) == id }
+  claim every name: Text {
+    if is_among(name, paths) {
+      is_due(result, @names.file_of(name)) and is_due(result, (old @names).file_of(name))
+    }
+  }
+
+  // Every old name goes before a new one is added, since a new file may have an old one's id.
+  var due = Set<FileId>(), replaced = List<Replaced>()
+  known = @names.within(paths)
+  for name, id in known {
+    invariant every measure: Measure {
+      feed.total(measure) - (old feed).total(measure)
+        == @total(measure) + held_by(replaced, measure) - (old self).total(measure)
+    }
+
+    invariant every other: Text {
+      @names.file_of(other)
+        == if known.has(other)
+            and not _rest.has(other)
+            and found.logs.get(other) != known.get(other) {
+              none
+            } else {
+              (old @names).file_of(other)
+            }
+    }
+
+    invariant every other, file in known {
+      _rest.has(other) or found.logs.get(other) == file or due.has(file)
+    }
+
+    invariant every each in replaced { found.logs.get(each.name) == each.id }
+
+    if found.logs.get(name) == id { continue }
+    due.add(id)
+    log = @remove_name(name, id) else continue
+    if found.logs.get(name) is some(new_id) {
+      replaced.push(Replaced { name, id: new_id, log })
+    } else {
+      is_hidden_by_failure = listing.is_within_any(name, path => found.failures.has(path))
+      withdraw_log(log, name, if is_hidden_by_failure { :unreadable } else { :removed }, edit feed)
+    }
+  }
+
+  while replaced.pop() is some(each) {
+    invariant every measure: Measure {
+      feed.total(measure) - (old feed).total(measure)
+        == @total(measure) + held_by(replaced, measure) - (old self).total(measure)
+    }
+
+    invariant every other in replaced { found.logs.get(other.name) == other.id }
+    invariant every other: Text {
+      if is_among(other, paths) and @names.file_of(other) is some(file) {
+        found.logs.get(other) == file
+      }
+    }
+
+    @pass_on(each, edit feed)
+  }
+
+  for name, id in found.logs {
+    invariant is_in_step(old self, self, old feed, feed)
+    invariant every other: Text {
+      if is_among(other, paths) and @names.file_of(other) is some(file) {
+        found.logs.get(other) == file
+      }
+    }
+
+    invariant every other, file in found.logs {
+      _rest.has(other) or @names.file_of(other) == file and due.has(file)
+    }
+
+    invariant every other, file in known { found.logs.get(other) == file or due.has(file) }
+
+    @names.add(name, id)
+    due.add(id)
+  }
+
+  due
+}
+
+// If that was the file's last name, this forgets its log and returns it.
+fn Ledger.remove_name(edit self, name: Str, id: FileId) -> Contents? {
+  proved require @names.file_of(name) == id
+
+  @names.remove(name)
+  if @names.has_file(id) { none } else { @logs.swap_remove(id) }
+}
+
+// A file that takes a log's place may begin with the same bytes, as when rsync brings a longer
+// copy. So it starts with the old one's points, and reading it shows whether they stay.
+fn Ledger.pass_on(edit self, take replaced: Replaced, edit feed: Feed) {
+  proved require @names.file_of(replaced.name) is none
+    or @names.file_of(replaced.name) == replaced.id
+
+  Replaced { name, id, log } = take replaced
+  @names.add(name, id)
+  if @logs.has(id) { withdraw_log(log, name, :replaced, edit feed) } else { @remember(id, log) }
+}
+
+// Reads the file `id`. If `name` no longer leads to it, this corrects the names instead, and the
+// files that it affects become due.
+fn Ledger.read_through(edit self, name: Str, id: FileId, edit due: Set<FileId>, edit feed: Feed) {
+  proved require @names.file_of(name) == id
+  claim is_in_step(old self, self, old feed, feed)
+  claim every other in old due { due.has(other) }
+  claim if succeeds { due.has(id) or @logs.has(id) and was_followed(id) }
+  claim every other: FileId {
+    other == id
+      or due.has(other)
+      or @logs.has(other) == (old @logs).has(other)
+        and @names.has_file(other) == (old @names).has_file(other)
+  }
+
+  claim every other: Text {
+    @names.file_of(other) == (old @names).file_of(other)
+      or other == name
+        and if @names.file_of(name) is some(now) { due.has(now) } else { failed_to_open(name) }
+  }
+
+  // What's read from a file is remembered under that file's own id.
+  claim before Ledger.follow(_, followed, _, source, _) {
+    last io.File.stat(asked) returned stat
+      and asked.name == source.name
+      and followed == FileId.of(stat)
+  }
+
+  file = @tree.open(name) catch e {
+    if not listing.means_gone(e.reason) { fail e }
+    due.add(id)
+    if @remove_name(name, id) is some(log) { withdraw_log(log, name, :removed, edit feed) }
+    return
+  }
+
+  opened = FileId.of(file.stat())
+  if opened == id { return @follow(id, name, file, edit feed) }
+
+  due.extend([id, opened])
+  match @remove_name(name, id) {
+    some(log) => @pass_on(Replaced { name, id: opened, log }, edit feed)
+    none => @names.add(name, opened)
+  }
 }
 
 // A failure is logged once, however often it's retried.
@@ -200,42 +355,43 @@ fn Ledger.record_failures(edit self, paths: [Text], failures: Map<Text, FsError>
   for path, reason in failures { @unreadable[path] = reason }
 }
 
-fn Ledger.follow(edit self, name: Str, file: io.File, edit feed: Feed) {
+fn Ledger.follow(edit self, id: FileId, name: Str, file: io.File, edit feed: Feed) {
+  proved require @names.has_file(id)
   claim is_in_step(old self, self, old feed, feed)
-  claim is_same_but_for(name, old self, self)
-  claim @logs.has(name) or fails
+  claim is_same_but_for(id, old self, self)
+  claim @logs.has(id) or fails
   claim never uses files except [files.read]
 
   // If the file holds still while it's read, its points are all that's remembered of it, whatever
   // it held before. The exception is a rewrite that has the same checksum.
   claim every bytes: List<u8> {
-    if succeeds and io.holds(file.name, bytes) and not (old self).is_fooled_by(name, bytes) {
-      @logs.get(name) is some(log) and log.points == contents.points_in(bytes)
+    if succeeds and io.holds(file.name, bytes) and not (old self).is_fooled_by(id, bytes) {
+      @logs.get(id) is some(log) and log.points == contents.points_in(bytes)
     }
   }
 
-  if @logs.get(name) is some(known) and rewrite_of(file, known) is some(reason) {
-    @withdraw(name, reason, edit feed)
+  if @logs.get(id) is some(known) and rewrite_of(file, known) is some(reason) {
+    @withdraw(id, name, reason, edit feed)
   }
 
-  var log = @logs.remove(name) else Contents.new()
+  var log = @logs.swap_remove(id) else Contents.new()
   read_rest(file, name, edit log, edit feed) catch e {
-    @remember(name, log)  // The fit has been given what was read before the failure.
+    @remember(id, log)  // The fit has been given what was read before the failure.
     fail e
   }
 
-  @remember(name, log)
+  @remember(id, log)
 }
 
-fn Ledger.remember(edit self, name: Str, take log: Contents) {
-  proved require not @logs.has(name)
-  claim is_same_but_for(name, old self, self)
-  claim @logs.get(name) is some(kept) and identical(kept, old log)
+fn Ledger.remember(edit self, id: FileId, take log: Contents) {
+  proved require @names.has_file(id) and not @logs.has(id)
+  claim is_same_but_for(id, old self, self)
+  claim @logs.get(id) is some(kept) and identical(kept, old log)
   claim every measure: Measure {
     @total(measure) == (old self).total(measure) + point_total((old log).points, measure)
   }
 
-  _ = @logs.put(name, log)
+  @logs[id] = log
 }
 
 // Returns none if the file still begins with all that was read from it. Nothing short of reading it
@@ -333,17 +489,24 @@ fn report_unnamed(name: Str, malformed_before: Size, malformed_now: Size) {
   }
 }
 
-fn Ledger.withdraw(edit self, name: Str, reason: Withdrawal, edit feed: Feed) {
+fn Ledger.withdraw(edit self, id: FileId, name: Str, reason: Withdrawal, edit feed: Feed) {
   claim is_in_step(old self, self, old feed, feed)
-  claim is_same_but_for(name, old self, self)
-  claim not @logs.has(name)
-  claim if (old @logs).get(name) is some(log) {
+  claim is_same_but_for(id, old self, self)
+  claim not @logs.has(id)
+  claim if (old @logs).get(id) is some(log) {
     every measure: Measure {
       feed.total(measure) == (old feed).total(measure) - point_total(log.points, measure)
     }
   }
 
-  log = @logs.remove(name) else return
+  if @logs.swap_remove(id) is some(log) { withdraw_log(log, name, reason, edit feed) }
+}
+
+fn withdraw_log(log: Contents, name: Str, reason: Withdrawal, edit feed: Feed) {
+  claim every measure: Measure {
+    feed.total(measure) == (old feed).total(measure) - point_total(log.points, measure)
+  }
+
   feed.withdraw(log.points)
   logging.info("withdrew file", [
     ("file", "{name}"),

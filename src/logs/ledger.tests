@@ -1,6 +1,5 @@
 import file_details
 import system { FakeDisk, FakeLog }
-import tasks
 import /src/fit/fit { Fit }
 import /src/fit/points
 
@@ -119,9 +118,68 @@ test "a file with two names is one log, and a copy is another" {
     == Summary { logs: 2, points: 2, malformed_lines: 2, unfinished_lines: 2 }
 }
 
-test "whichever call to the disk fails, no stale point stays, and a retry recovers" {
+fn following_with_link(text: Str) -> Follower {
+  var follower = following(text)
+  file_details.make_hard_link("logs/eu/a.csv", "logs/latest.csv")
+  expect follower.look_at("latest.csv") == 0
+  follower
+}
+
+test "a change through a name that then goes isn't missed" {
+  var follower = following_with_link("1,0,1\n2,0,1\n")
+  top = io.Folder.open_to_edit("logs")
+  name = each("eu/a.csv", "latest.csv")
+  top.open_to_write(name).resize(6)
+  if each(true, false) { top.remove(name) } else { top.save(name, "") }
+  _ = follower.look_at(name)
+  expect follower.scores == [1.0, 9.0]
+}
+
+test "a log that can't be read is one failure, and comes back through either name" {
+  var follower = following_with_link("1,0,1\n")
+  file_details.chmod("logs/latest.csv", 0)
+  _ = follower.look_at(each("", "eu/a.csv", "latest.csv"))
+  expect follower.scores == [9.0] and follower.ledger.summary().unreadable == 1
+
+  file_details.chmod("logs/latest.csv", 0o644)
+  _ = follower.look_at(each("eu/a.csv", "latest.csv"))
+  expect follower.scores == [1.0, 9.0] and follower.ledger.unreadable_paths().is_empty()
+}
+
+test "a log's points stay if the folder of one of its names can't be read" {
+  var follower = following_with_link("1,0,1\n")
+  file_details.chmod("logs/eu", 0)
+  expect follower.look_at(each("", "eu")) == 0 and follower.scores == [1.0, 9.0]
+}
+
+test "a longer copy that takes a log's place counts as an append" {
   var follower = following("1,0,1\n")
-  write("eu/a.csv", "2,0,1\n3,0,1\n")
+  io.save("logs/eu/a.csv", "1,0,1\n2,0,1\n")
+  expect follower.look_at("eu/a.csv") == 1 and Log.lines.is_empty()
+}
+
+// A real disk gives a removed file's inode to the next new one. A rename and a rewrite look alike.
+test "a new file that gets an old one's inode isn't taken for a link to it" {
+  var follower = following("1,0,1\n")
+  io.rename("logs/eu/a.csv", "logs/europe.csv")
+  io.open_to_write("logs/europe.csv").write_at(0, "8,1,1\n")
+  io.save("logs/eu/a.csv", "2,0,1\n")
+  _ = follower.look_at_all(each(["europe.csv", "eu"], ["eu", "europe.csv"]))
+  expect follower.scores == [2.0, 8.0]
+  expect Log.lines.sorted() == [
+    `info: withdrew file file="eu/a.csv" reason=replaced points=1`,
+    `info: withdrew file file="europe.csv" reason=replaced points=1`,
+  ]
+}
+
+test "whichever call to the disk fails, no stale point stays, and a retry recovers" {
+  var follower = if each(false, true) {
+    following_with_link("1,0,1\n")
+  } else {
+    following("1,0,1\n")
+  }
+
+  io.open_to_write("logs/eu/a.csv").write_at(0, "2,0,1\n3,0,1\n")
   Fs.failing_calls = [each(0..40)]
   _ = follower.look_at("")
   expect not follower.scores.has(1.0)
@@ -182,7 +240,7 @@ type Edit =
   | remove(Place)
   | remove_folder
 
-type Step = change(Edit) | deliver_one_event | deliver_events(meanwhile: List<Edit>)
+type Step = change(Edit) | deliver_one_event | deliver_events
 
 // Changes the tree, and keeps its own account of what's in it. Every point has a different score.
 type Writer {
@@ -266,22 +324,7 @@ fn Writer.logs(self) -> List<List<F64>> {
   named.map(file => @files[file])
 }
 
-fn deliver_events(edit writer: Writer, edit follower: Follower, meanwhile: [Edit]) {
-  paths = replace(edit writer.events, [])
-  follower = tasks.all(
-    () => {
-      for change in meanwhile {
-        _ = tasks.yield_now()  // The follower goes on as far as its next read.
-        writer.apply(change)
-      }
-    },
-    () => {
-      var looking = copy follower
-      _ = looking.look_at_all(paths)
-      looking
-    },
-  ).1
-
+fn deliver_events(edit writer: Writer, edit follower: Follower) {
   _ = follower.look_at_all(replace(edit writer.events, []))
   writer.unseen.clear()
   expect follower.scores == writer.logs().flat_map(scores => scores).sorted_by(score => score)
@@ -297,7 +340,7 @@ test "however files are named and changed, each point on disk counts once" (step
       writer.apply(change)
     }
 
-    deliver_events(edit writer, edit follower, [])
+    deliver_events(edit writer, edit follower)
   }
 
   for step in steps {
@@ -306,9 +349,9 @@ test "however files are named and changed, each point on disk counts once" (step
       :deliver_one_event => if not writer.events.is_empty() {
         _ = follower.look_at(writer.events.remove(0))
       }
-      :deliver_events(meanwhile) => deliver_events(edit writer, edit follower, meanwhile)
+      :deliver_events => deliver_events(edit writer, edit follower)
     }
   }
 
-  deliver_events(edit writer, edit follower, [])
+  deliver_events(edit writer, edit follower)
 }

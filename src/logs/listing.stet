@@ -5,12 +5,15 @@ import file_details
 import io
 import system { FsError }
 
-// A log is a regular file whose name ends with one of `suffixes`. Links aren't followed.
-pub data Tree { top: Path, suffixes: List<Text>, pinned: FolderId? = none }
+// A log is a regular file whose name ends with one of `suffixes`. Symbolic links aren't followed.
+pub data Tree { top: Path, suffixes: List<Text>, pinned: FileId? = none }
 
-pub data FolderId { device: Int, inode: Int }
+// What a file or a folder is, whatever its name. Once it's removed, a new one may get the same id.
+pub data FileId { device: Int, inode: Int }
 
-internal data Found { logs: Set<Text> = Set(), failures: Map<Text, FsError> = Map() }
+internal fn FileId.of(stat: io.Stat) -> FileId { FileId { device: stat.device, inode: stat.inode } }
+
+internal data Found { logs: Map<Text, FileId> = Map(), failures: Map<Text, FsError> = Map() }
 
 // Hidden files and folders are left out, since that's where tools keep their unfinished copies.
 pub fn is_hidden(path: Str) -> Bool { path.starts_with(".") or path.contains("/.") }
@@ -18,6 +21,10 @@ pub fn is_hidden(path: Str) -> Bool { path.starts_with(".") or path.contains("/.
 // Whether `name` is `path` or lies below it.
 pub spec fn lies_within(name: Str, path: Str) -> Bool {
   path.size == 0 or name == path or (path.bytes + ['/']).is_prefix_of(name.bytes)
+}
+
+internal spec fn is_among(name: Str, paths: [Text]) -> Bool {
+  any path in paths { lies_within(name, path) }
 }
 
 internal fn is_within(name: Str, path: Str) -> Bool {
@@ -67,14 +74,11 @@ internal fn Tree.pin(edit self) { @pinned = @current_folder() }
 pub fn Tree.has_moved(self) -> Bool { @current_folder() != @pinned }
 
 // Returns none if the top can't be opened. It's for a listing to say why.
-fn Tree.current_folder(self) -> FolderId? {
+fn Tree.current_folder(self) -> FileId? {
   id_of(io.Folder.open_to_read(@top)) catch _ { none }
 }
 
-fn id_of(folder: io.Folder) -> FolderId? {
-  stat = try folder.stat()
-  FolderId { device: stat.device, inode: stat.inode }
-}
+fn id_of(folder: io.Folder) -> FileId? { FileId.of(try folder.stat()) }
 
 // The top is never kept open, since that would hide its removal from a watch.
 fn Tree.open_top(self) -> io.Folder {
@@ -94,6 +98,8 @@ internal fn Tree.open(self, name: Str) -> io.File {
 
 // Lists the logs at or below `paths`, and what couldn't be listed.
 internal fn Tree.find_logs(self, paths: [Text]) -> Found {
+  claim every name, _ in result.logs { is_among(name, paths) }
+
   var found = Found {}
   top = @open_top() catch e {
     found.failures[""] = e.reason
@@ -111,8 +117,10 @@ internal fn Tree.find_logs(self, paths: [Text]) -> Found {
 }
 
 fn Tree.find_below(self, top: io.Folder, path: Str, edit found: Found) {
+  claim every name, _ in found.logs { (old found.logs).has(name) or lies_within(name, path) }
+
   stat = top.stat(path) else return
-  if @is_log(path, stat) { found.logs.add(path) }
+  if @is_log(path, stat) { found.logs[path] = FileId.of(stat) }
   if stat.kind is not :folder { return }
 
   entries = top.walk(path, enter: below => not is_hidden(below), on_failure: (below, e) => {
@@ -121,10 +129,12 @@ fn Tree.find_below(self, top: io.Folder, path: Str, edit found: Found) {
 
   for entry in entries {
     name = joined(path, entry.name)
-    if @is_log(name, entry.stat) { found.logs.add(name) }
+    if @is_log(name, entry.stat) { found.logs[name] = FileId.of(entry.stat) }
   }
 }
 
 fn joined(folder: Str, below: Str) -> Text {
+  claim lies_within(result, folder)
+
   if folder.is_empty() or below.is_empty() { "{folder}{below}" } else { "{folder}/{below}" }
 }

@@ -21,22 +21,25 @@ fn find(paths: [Text]) -> Found {
   Tree { top: "logs", suffixes: [".csv", ".log"] }.find_logs(paths)
 }
 
+fn Found.names(self) -> Set<Text> { Set.of(@logs.keys()) }
+
 test "rotated files, hidden ones and links aren't logs" {
   file_details.make_symlink("top.csv", "logs/latest.csv")
   file_details.make_symlink("eu", "logs/linked")
-  expect find([""]).logs == Set.of(["top.csv", "eu/1.csv", "eu/old.csv/3.log", "europe/4.csv"])
+  expect find([""]).names() == Set.of(["top.csv", "eu/1.csv", "eu/old.csv/3.log", "europe/4.csv"])
   expect find(["latest.csv", "linked", "linked/1.csv", "eu/1.csv.1", ".staging/5.csv"]) == Found {}
 }
 
 test "a path may name a file, a folder or nothing" {
-  expect find(["eu", "top.csv", "gone", "top.csv/below"])
-    == Found { logs: Set.of(["top.csv", "eu/1.csv", "eu/old.csv/3.log"]) }
+  found = find(["eu", "top.csv", "gone", "top.csv/below"])
+  expect found.names() == Set.of(["top.csv", "eu/1.csv", "eu/old.csv/3.log"])
+  expect found == Found { logs: found.logs }
 }
 
 test "a folder that can't be listed is reported, and the rest is found" {
   file_details.chmod("logs/eu", 0)
   found = find(each([""], ["eu", "europe", "top.csv"]))
-  expect found.logs == Set.of(["top.csv", "europe/4.csv"])
+  expect found.names() == Set.of(["top.csv", "europe/4.csv"])
   expect found.failures == Map.of_pairs([("eu", FsError.denied)])
 }
 
