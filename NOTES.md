@@ -1,23 +1,7 @@
 # Notes
 
 ## Open questions
-- **Does a rotated file still count?** SPEC.md says that its points are withdrawn, and also that the
-  fit covers the points on disk. Here the name decides. `eu.log` rotated to `eu.log.1` no longer has
-  a log's suffix, so its points go. Renamed to `eu-old.log`, it still counts.
-- **Does a last line with no newline count?** Here it doesn't, since `0.5,1,2` may be the start of
-  `0.5,1,25`. So an export that leaves out its final newline loses its last point, and `--once`
-  still exits with 0. Only a rescan's count of unfinished lines shows it. It could count under
-  `--once`.
-- **What of a log that's there but can't be read?** Here its points are withdrawn until it can be,
-  since nothing shows that they're still in it. The program's log says so, but the curve doesn't.
-  A folder counts too, so an unreadable `lost+found` makes every `--once` fail.
-- **Should symbolic links in the tree be followed?** Here they aren't, so that `latest.csv` doesn't
-  count twice. But a region that's linked to another disk is left out with no warning.
-- **Are nine places enough for a weight?** Smaller parts are rounded with no warning, which matters
-  if weights are scaled to add up to 1. A hit of 0.0000000014 and a miss of 0.0000000015 get a rate
-  of 0.333, and not 0.483.
-- **Does the line after a hole count?** If a log is truncated while a writer that doesn't append has
-  it open, its next line follows a run of zero bytes. Here that one line is malformed.
+None.
 
 ## Rules that must always hold
 1. The fitted rate never goes down as the score goes up.
@@ -40,14 +24,24 @@
   merged. A score between two blocks is in neither, and is left to the dashboard.
 - With no points, the curve is just its header.
 - Scores are 64-bit floats. Outcomes and weights are rounded to nine places before their ranges are
-  checked, so a weight that rounds to 0 is malformed. One with more places is read as a float first,
-  so only its first 15 digits are sure to count.
+  checked, with no warning, so a weight that rounds to 0 is malformed. One with more places is read
+  as a float first, so only its first 15 digits are sure to count.
 - Blank lines, lines that begin with `#`, headers, a byte-order mark and a carriage return are
   skipped without a warning. Only a header's fields can be quoted.
 - A line of more than 64 KiB is malformed.
 - A file's first 20 malformed lines are named. The count of the rest is logged when it reaches 1, 2,
   4 and so on, and each rescan logs the total for the tree.
-- Hidden files and folders, symbolic links and pipes in the tree are ignored.
+- The first line after a hole of zero bytes is malformed, since it may be just the tail of a line. A
+  hole is left if a log is truncated while a writer that doesn't append has it open.
+- A last line with no newline doesn't count, since `0.5,1,2` may be the start of `0.5,1,25`. `--once`
+  names each such log in a warning, and still exits with 0.
+- A rotated file's name decides whether it counts. `eu.log` rotated to `eu.log.1` no longer has a
+  log's suffix, so its points go. Renamed to `eu-old.log`, it still counts.
+- Hidden files and folders, and pipes, are ignored. So is `lost+found` directly under LOGS, whether
+  or not it can be read. Deeper down it's an ordinary folder.
+- Symbolic links aren't followed. One that leads out of the tree, to a folder or under a log's name
+  to a file, is named in a warning when it's first seen, and not again at each rescan. A hidden
+  link, a broken one or one that stays in the tree gets no warning.
 - A file with several log names is one log, and messages call it by one of them. Its points go with
   the last name. Copies are separate files, and each counts.
 - A change through any of a file's log names shows at once. One through another name (outside the

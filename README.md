@@ -33,7 +33,8 @@ Cut the log to its first two lines, and 0.2 gets a block of its own, with a rate
 
 A line is `score,outcome,weight`, separated by commas or by whitespace, and counts once its newline
 is written. The score is any finite number, the outcome is from 0 to 1, and the weight is from
-0.000000001 to 1,000,000,000.
+0.000000001 to 1,000,000,000. Weights are rounded to nine places, so scale very small ones up:
+multiplying every weight in the tree by the same number leaves the rates as they should be.
 
 A header changes the order of the lines below it in its log, until the next header. Its three fields
 are `score`, `outcome` and `weight`, each once, in any order and letter case, and each may be in
