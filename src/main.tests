@@ -76,6 +76,18 @@ test "a header may be quoted or in capitals, and other names change no order" wi
   expect logged.count("warn: malformed line") == 2
 }
 
+test "lost+found is left out only at the top, and a copy of a log counts" with scenarios {
+  _ = expect_rows(
+    [
+      ("lost+found/a.csv", "0.9,0,5\n"),
+      ("eu/lost+found/b.csv", "0.2,0,1\n"),
+      ("eu/c.csv", "0.6,1,1\n"),
+      ("eu/copy.csv", "0.6,1,1\n"),
+    ],
+    ["0.2,0.2,0.000000000,1,1", "0.6,0.6,1.000000000,2,2"],
+  )
+}
+
 test "--suffix chooses the logs" with scenarios {
   with_logs(() => {
     expect run_command("--once logs curve --suffix .txt").exit_code == 0

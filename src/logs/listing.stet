@@ -15,8 +15,11 @@ internal fn FileId.of(stat: io.Stat) -> FileId { FileId { device: stat.device, i
 
 internal data Found { logs: Map<Text, FileId> = Map(), failures: Map<Text, FsError> = Map() }
 
-// Hidden files and folders are left out, since that's where tools keep their unfinished copies.
-pub fn is_hidden(path: Str) -> Bool { path.starts_with(".") or path.contains("/.") }
+// Hidden files and folders are left out, since that's where tools keep their unfinished copies. So
+// is the lost+found of a disk that's mounted at the top.
+pub fn is_ignored(path: Str) -> Bool {
+  path.starts_with(".") or path.contains("/.") or is_within(path, "lost+found")
+}
 
 // Whether `name` is `path` or lies below it.
 pub spec fn lies_within(name: Str, path: Str) -> Bool {
@@ -52,7 +55,7 @@ internal fn means_gone(reason: FsError) -> Bool {
 }
 
 fn Tree.is_log(self, path: Str, stat: io.Stat) -> Bool {
-  stat.kind is :file and not is_hidden(path) and @suffixes.any(suffix => path.ends_with(suffix))
+  stat.kind is :file and not is_ignored(path) and @suffixes.any(suffix => path.ends_with(suffix))
 }
 
 // Whether a save to `output` would now land in the tree. A save follows a link even to a file that
@@ -107,7 +110,7 @@ internal fn Tree.find_logs(self, paths: [Text]) -> Found {
   }
 
   for path in paths {
-    if is_hidden(path) { continue }
+    if is_ignored(path) { continue }
     @find_below(top, path, edit found) catch e {
       if not means_gone(e.reason) { found.failures[path] = e.reason }
     }
@@ -123,9 +126,13 @@ fn Tree.find_below(self, top: io.Folder, path: Str, edit found: Found) {
   if @is_log(path, stat) { found.logs[path] = FileId.of(stat) }
   if stat.kind is not :folder { return }
 
-  entries = top.walk(path, enter: below => not is_hidden(below), on_failure: (below, e) => {
-    if not means_gone(e.reason) { found.failures[joined(path, below)] = e.reason }
-  })
+  entries = top.walk(
+    path,
+    enter: below => not is_ignored(joined(path, below)),
+    on_failure: (below, e) => {
+      if not means_gone(e.reason) { found.failures[joined(path, below)] = e.reason }
+    },
+  )
 
   for entry in entries {
     name = joined(path, entry.name)

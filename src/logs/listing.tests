@@ -48,6 +48,16 @@ test "a hidden folder that can't be listed isn't a failure" {
   expect find([""]).failures.is_empty()
 }
 
+test "only the top's lost+found is ignored, wherever a listing starts" {
+  kept: List<Text> = ["eu/lost+found/6.csv", "lost+found.csv", "lost+found2/7.csv"]
+  for path in kept + ["lost+found/8.csv"] { Fs.files["logs/{path}"] = [] }
+  if each(true, false) { file_details.chmod("logs/lost+found", 0) }
+  found =
+    find(each([""], ["eu", "lost+found", "lost+found/8.csv", "lost+found.csv", "lost+found2"]))
+  expect found.logs.keys().filter(name => name.contains("lost+found")).sorted() == kept
+  expect found.failures.is_empty()
+}
+
 test "a missing tree is reported" {
   io.remove_tree("logs")
   expect find(["eu"]) == Found { failures: Map.of_pairs([("", FsError.missing)]) }

@@ -90,7 +90,7 @@ fn News.add(edit self, changes: [Change]) {
       :created | :removed | :written | :closed_after_write | :metadata_changed | :moved_away
           | :moved_here | :unreadable => {
         path = system.decode_file_name(change.name)
-        if not listing.is_hidden(path) { @paths.add(path) }
+        if not listing.is_ignored(path) { @paths.add(path) }
       }
     }
   }

@@ -317,6 +317,17 @@ test "a log that stays unreadable is left out, and the others are still followed
   })
 }
 
+test "a lost+found that can't be read holds nothing up" {
+  io.make_folders("logs/lost+found")
+  file_details.chmod("logs/lost+found", 0)
+  while_watching(() => {
+    expect rows("curve") == merged
+    file_details.chmod("logs/lost+found", 0)  // This has an event.
+    io.append_lines("logs/eu/a.csv", "4,1,1\n")
+    expect curve_after(100ms) == "{merged} 4,4,1.000000000,1,1" and Log.lines.size == 1
+  })
+}
+
 test "a curve that can't be written is tried again" {
   while_watching(() => {
     Fs.free_bytes = 0
