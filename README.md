@@ -29,7 +29,7 @@ Cut the log to its first two lines, and 0.2 gets a block of its own, with a rate
 |-|-|
 | `--suffix SUFFIX` | Says how a log's name ends, in place of `.csv` and `.log`. It can be repeated. |
 | `--rescan-every 10m` | Sets how often the whole tree is checked for changes that had no event, such as another machine's writes over NFS. Lost events cause a rescan at once. |
-| `--once` | Writes the curve and exits. |
+| `--once` | Writes the curve and exits. It warns of each log whose last line has no newline. |
 
 A line is `score,outcome,weight`, separated by commas or by whitespace, and counts once its newline
 is written. The score is any finite number, the outcome is from 0 to 1, and the weight is from

@@ -3,6 +3,7 @@
 // Keeps an isotonic fit of the prediction logs below LOGS in the file CURVE.
 import cli
 import io
+import logging
 import ./logs/listing { Tree }
 import ./watch/calibration { Calibration }
 import ./watch/watcher
@@ -33,6 +34,10 @@ const default_suffixes: List<Text> = [".csv", ".log"]
 fn run_once(take calibration: Calibration) -> u8 {
   calibration.pin_tree()
   calibration.scan("start")
+  for name in calibration.unfinished_logs() {
+    logging.warn("the last line has no newline, so it doesn't count", [("file", "{name}")])
+  }
+
   if not calibration.unreadable_paths().is_empty() {
     return io.report(1, "calibrate: the curve wasn't written, since some logs can't be read")
   }

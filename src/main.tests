@@ -88,6 +88,31 @@ test "lost+found is left out only at the top, and a copy of a log counts" with s
   )
 }
 
+test "--once names each log whose last line has no newline, and succeeds" with scenarios {
+  logged = expect_rows(
+    [
+      ("eu/whole.csv", "0.1,0,1\n"),
+      ("empty.csv", ""),
+      ("jp.csv", "0.7,1,1"),
+      ("us/export.csv", "0.5,1,1\n0.9,0,25"),
+    ],
+    ["0.1,0.1,0.000000000,1,1", "0.5,0.5,1.000000000,1,1"],
+  )
+  expect logged.lines().filter(line => line.starts_with("warn")) == [
+    `warn: the last line has no newline, so it doesn't count file="jp.csv"`,
+    `warn: the last line has no newline, so it doesn't count file="us/export.csv"`,
+  ]
+}
+
+test "a running program doesn't warn of a line that's still being written" with scenarios {
+  with_logs(() => {
+    write_file("logs/us/export.csv", "0.9,0,25")
+    program = start_command("logs curve --rescan-every 1s")
+    wait(3s)
+    expect read_file("curve") == first_curve and not program.stderr().contains("warn")
+  })
+}
+
 test "--suffix chooses the logs" with scenarios {
   with_logs(() => {
     expect run_command("--once logs curve --suffix .txt").exit_code == 0

@@ -106,6 +106,11 @@ pub fn Ledger.pin_tree(edit self) { @tree.pin() }
 // Returns the logs and folders that couldn't be read when they were last tried.
 pub fn Ledger.unreadable_paths(self) -> List<Text> { @unreadable.keys() }
 
+// Returns one name of each log whose last line has no newline.
+pub fn Ledger.unfinished_logs(self) -> List<Text> {
+  @logs.filter_map((id, log) => if log.has_unfinished_line() { @names.name_of(id) } else { none })
+}
+
 pub fn Ledger.summary(self) -> Summary {
   var summary = Summary { unreadable: @unreadable.size }
   for _, log in @logs {

@@ -30,6 +30,8 @@ pub fn Calibration.new(take tree: Tree, output: Path) -> Calibration {
 
 pub fn Calibration.unreadable_paths(self) -> List<Text> { @ledger.unreadable_paths() }
 
+pub fn Calibration.unfinished_logs(self) -> List<Text> { @ledger.unfinished_logs() }
+
 pub fn Calibration.pin_tree(edit self) { @ledger.pin_tree() }
 
 pub fn Calibration.has_tree_moved(self) -> Bool { @ledger.tree.has_moved() }
