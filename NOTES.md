@@ -1,7 +1,13 @@
 # Notes
 
 ## Open questions
-None.
+- **Is it all right that package.stet now says `may read anything`?** The runtime won't say whether
+  a link out of the tree is broken, or leads to a folder, unless the program may read its target.
+  Only the target's kind and path are asked for. The limit could be `may read $1` again if broken
+  links, and links to any file, could be warned of too.
+- **What of a link whose target can't be reached, as behind a folder that's denied?** It may be
+  broken, or a region. Here it gets one warning that it "may lead out", unless it's a relative link
+  that never goes above LOGS.
 
 ## Rules that must always hold
 1. The fitted rate never goes down as the score goes up.
@@ -41,7 +47,8 @@ None.
   or not it can be read. Deeper down it's an ordinary folder.
 - Symbolic links aren't followed. One that leads out of the tree, to a folder or under a log's name
   to a file, is named in a warning when it's first seen, and not again at each rescan. A hidden
-  link, a broken one or one that stays in the tree gets no warning.
+  link, a broken one or one that stays in the tree gets no warning. One that's seen to go or
+  break, and then comes back, is named again.
 - A file with several log names is one log, and messages call it by one of them. Its points go with
   the last name. Copies are separate files, and each counts.
 - A change through any of a file's log names shows at once. One through another name (outside the

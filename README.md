@@ -41,7 +41,8 @@ are `score`, `outcome` and `weight`, each once, in any order and letter case, an
 double quotes. No other names are understood: `label,prediction,weight` is a malformed line, and the
 lines below it are still read in the order that held before it.
 
-A file counts once, however many hard links to it the tree has.
+A file counts once, however many hard links to it the tree has. Symbolic links aren't followed, and
+one that leads out of the tree, to a folder or under a log's name to a file, gets a warning.
 
 The curve's file has to be outside the tree. Withdrawn files, rescans and malformed lines are logged
 to standard error. NOTES.md has the finer rules.
@@ -93,8 +94,9 @@ a negative count or weight, is checked on every change.
   that LOGS leads to another folder, and keeping up with a writer that never pauses. So is when a
   save is asked for, and that a rescan puts back a curve that someone removed or changed.
 - **What's logged,** and that the program goes quiet even if its own log is in the tree.
-- **What's in the tree:** which files are logs, listing and opening them, leaving alone the names
-  outside a path that's looked at, and telling whether the curve's path leads into the tree.
+- **What's in the tree:** which files are logs, which links lead out, listing and opening logs,
+  leaving alone the names outside a path that's looked at, and telling whether the curve's path leads
+  into the tree.
 - **The formats:** parsing one line or header, ordering scores, and the curve's text.
 - **That an append is cheap:** it reads no other log and lists no folder, and the fit's work hardly
   grows with the history. The built program's CPU time and reads are measured on two million scores.

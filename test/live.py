@@ -200,6 +200,34 @@ def test_curve_inside_tree():
     assert Path("elsewhere.csv").read_text().startswith(HEADER)
 
 
+def test_symbolic_links():
+    """Only the built program is held to the limits in package.stet."""
+    for log in ["site/eu/d.csv", "disk/us/d.csv"]:
+        Path(log).parent.mkdir(parents=True)
+        Path(log).write_text("0.5,1,1\n")
+    links = {
+        "us": os.path.abspath("disk/us"),
+        "us.csv": "../disk/us/d.csv",
+        "readme": "../disk/us/d.csv",
+        ".hidden": "../disk/us",
+        "broken.csv": "../disk/gone",
+        "loop.csv": "loop.csv",
+        "latest.csv": "eu/d.csv",
+        "around": "../site/eu",
+    }
+    for name, target in links.items():
+        os.symlink(target, f"site/{name}")
+    os.symlink("site", "link_to_site")
+    for top in ["site", "site/", "link_to_site", os.path.abspath("site")]:
+        command = [os.environ["PROGRAM"], "--once", top, "site.csv"]
+        logged = subprocess.run(command, check=True, capture_output=True, text=True).stderr
+        assert logged.splitlines()[:-1] == [
+            f'warn: a link leads out of the tree, and isn\'t followed link="{name}"'
+            for name in ["us", "us.csv"]
+        ], logged
+        assert Path("site.csv").read_text() == f"{HEADER}\n0.5,0.5,1.000000000,1,1\n"
+
+
 def test_own_log_inside_tree():
     os.mkdir("beside")
     own_log = Path("beside/calibrate.log")
@@ -217,6 +245,7 @@ def main():
     os.mkdir("logs")
     Path("logs/first.csv").write_text(lines(random.Random(0), 500))
     test_curve_inside_tree()
+    test_symbolic_links()
     with open("stderr", "w") as stderr:
         program = subprocess.Popen([os.environ["PROGRAM"], "logs", "curve.csv"], stderr=stderr)
     try:

@@ -24,6 +24,8 @@ pub type Ledger {
   // A log is a file and not a name, so it counts once however many names it has.
   logs: Map<FileId, Contents> = Map(),
   unreadable: Map<Text, FsError> = Map(),
+  // The symbolic links that have been warned of.
+  links: Set<Text> = Set(),
 }
   // A log's points go with its last name.
   claim every id, _ in @logs { @names.has_file(id) }
@@ -145,6 +147,7 @@ pub fn Ledger.reconcile(edit self, paths: [Text], edit feed: Feed) {
   }
 
   var found = @tree.find_logs(paths)
+  @record_links(paths, found)
   var due = @update_names(paths, found, edit feed)
   var looked_at = copy paths
 
@@ -344,6 +347,20 @@ fn Ledger.read_through(edit self, name: Str, id: FileId, edit due: Set<FileId>, 
   match @remove_name(name, id) {
     some(log) => @pass_on(Replaced { name, id: opened, log }, edit feed)
     none => @names.add(name, opened)
+  }
+}
+
+// A link is warned of once, for as long as it's there. A listing that fails doesn't show it gone.
+fn Ledger.record_links(edit self, paths: [Text], found: Found) {
+  looked_at = Set.of(paths)
+  @links.retain(name => {
+    found.links.has(name)
+      or not listing.is_within_any(name, path => looked_at.has(path))
+      or listing.is_within_any(name, path => found.failures.has(path))
+  })
+
+  for name, warning in found.links {
+    if @links.add(name) { logging.warn(warning.message, [("link", "{name}")]) }
   }
 }
 

@@ -100,6 +100,23 @@ test "looking at a folder forgets the failures in it, and no others" {
   expect follower.ledger.unreadable_paths() == ["europe.csv"]
 }
 
+test "a link is warned of again only if it was seen to be gone" {
+  var follower = following("")
+  io.make_folders("disk")
+  file_details.make_symlink("../../disk", "logs/eu/us")
+  for mode in [0o755, 0, 0o755] {
+    file_details.chmod("logs/eu", mode)
+    for path in ["eu", "europe.csv", ""] { _ = follower.look_at(path) }
+  }
+
+  expect Log.lines.count(line => line.contains(`link="eu/us"`)) == 1
+  io.remove("logs/eu/us")
+  _ = follower.look_at("eu/us")
+  file_details.make_symlink("../../disk", "logs/eu/us")
+  _ = follower.look_at("eu/us")
+  expect Log.lines.count(line => line.contains(`link="eu/us"`)) == 2
+}
+
 test "the summary counts logs, points, malformed and unfinished lines, and failures" {
   write("locked.csv", "5,1,1\n")
   file_details.chmod("logs/locked.csv", 0)

@@ -4,6 +4,7 @@ pub module
 import file_details
 import io
 import system { FsError }
+import ./links { LinkWarning }
 
 // A log is a regular file whose name ends with one of `suffixes`. Symbolic links aren't followed.
 pub data Tree { top: Path, suffixes: List<Text>, pinned: FileId? = none }
@@ -13,7 +14,11 @@ pub data FileId { device: Int, inode: Int }
 
 internal fn FileId.of(stat: io.Stat) -> FileId { FileId { device: stat.device, inode: stat.inode } }
 
-internal data Found { logs: Map<Text, FileId> = Map(), failures: Map<Text, FsError> = Map() }
+internal data Found {
+  logs: Map<Text, FileId> = Map(),
+  links: Map<Text, LinkWarning> = Map(),
+  failures: Map<Text, FsError> = Map(),
+}
 
 // Hidden files and folders are left out, since that's where tools keep their unfinished copies. So
 // is the lost+found of a disk that's mounted at the top.
@@ -52,10 +57,6 @@ internal fn is_within_any(name: Str, is_listed: fn(Str) -> Bool) -> Bool {
 // Whether a failure shows that there's no log at a path, as opposed to one that can't be read.
 internal fn means_gone(reason: FsError) -> Bool {
   reason is :missing | :not_folder | :is_folder | :not_file | :link
-}
-
-fn Tree.is_log(self, path: Str, stat: io.Stat) -> Bool {
-  stat.kind is :file and not is_ignored(path) and @suffixes.any(suffix => path.ends_with(suffix))
 }
 
 // Whether a save to `output` would now land in the tree. A save follows a link even to a file that
@@ -99,7 +100,8 @@ internal fn Tree.open(self, name: Str) -> io.File {
   top.open(name)
 }
 
-// Lists the logs at or below `paths`, and what couldn't be listed.
+// Lists the logs at or below `paths`, the links there that may lead out, and what couldn't be
+// listed.
 internal fn Tree.find_logs(self, paths: [Text]) -> Found {
   claim every name, _ in result.logs { is_among(name, paths) }
 
@@ -123,7 +125,7 @@ fn Tree.find_below(self, top: io.Folder, path: Str, edit found: Found) {
   claim every name, _ in found.logs { (old found.logs).has(name) or lies_within(name, path) }
 
   stat = top.stat(path) else return
-  if @is_log(path, stat) { found.logs[path] = FileId.of(stat) }
+  @examine(top, path, stat, edit found)
   if stat.kind is not :folder { return }
 
   entries = top.walk(
@@ -135,8 +137,16 @@ fn Tree.find_below(self, top: io.Folder, path: Str, edit found: Found) {
   )
 
   for entry in entries {
-    name = joined(path, entry.name)
-    if @is_log(name, entry.stat) { found.logs[name] = FileId.of(entry.stat) }
+    @examine(top, joined(path, entry.name), entry.stat, edit found)
+  }
+}
+
+fn Tree.examine(self, top: io.Folder, name: Str, stat: io.Stat, edit found: Found) {
+  if is_ignored(name) { return }
+  has_log_name = @suffixes.any(suffix => name.ends_with(suffix))
+  if stat.kind is :file and has_log_name { found.logs[name] = FileId.of(stat) }
+  if stat.kind is :link and links.warning_for(@top, top, name, has_log_name) is some(warning) {
+    found.links[name] = warning
   }
 }
 

@@ -30,6 +30,38 @@ test "rotated files, hidden ones and links aren't logs" {
   expect find(["latest.csv", "linked", "linked/1.csv", "eu/1.csv.1", ".staging/5.csv"]) == Found {}
 }
 
+test "a link is reported only if it leads out to a folder, or to a file under a log's name" {
+  for path in ["disk/us/1.csv", "disk/shut/jp/1.csv", "logs2/1.csv"] { Fs.files[path] = [] }
+  file_details.chmod("disk/shut", 0)
+  file_details.chmod("logs/europe", 0)
+  out: LinkWarning? = :leads_out
+  (name, target, warning): (Text, Path, LinkWarning?) = each(
+    ("us", "../disk/us", out),
+    ("us.csv", "/here/disk/us", out),
+    ("eu/us.log", "../../disk/us/1.csv", out),
+    ("eu/lost+found", "../../disk/us", out),
+    ("up", "..", out),
+    ("beside", "../logs2", out),
+    ("jp", "../disk/shut/jp", :unknown),
+    ("readme", "../disk/us/1.csv", none),
+    (".us", "../disk/us", none),
+    (".staging/us", "../../disk/us", none),
+    ("lost+found", "../disk/us", none),
+    ("broken.csv", "../disk/gone", none),
+    ("broken.csv", "../disk/us/1.csv/below", none),
+    ("loop.csv", "loop.csv", none),
+    ("latest.csv", "eu/1.csv", none),
+    ("latest.csv", "/here/logs/eu/1.csv", none),
+    ("latest.csv", "europe/4.csv", none),
+    ("around", "../logs/eu", none),
+    ("top", ".", none),
+  )
+  file_details.make_symlink(target, Path.inside("logs", name) else panic("it's below the top"))
+  found = find([each("", name)])
+  expect found.links.get(name) == warning and found.links.all((link, _) => link == name)
+  expect found.logs.all((log, _) => not is_within(log, name)) and not found.failures.has(name)
+}
+
 test "a path may name a file, a folder or nothing" {
   found = find(["eu", "top.csv", "gone", "top.csv/below"])
   expect found.names() == Set.of(["top.csv", "eu/1.csv", "eu/old.csv/3.log"])

@@ -202,6 +202,23 @@ test "a rescan puts back a curve that someone removed or changed" {
   })
 }
 
+test "a link out of the tree is warned of once, and no link is followed" {
+  io.rename("logs/us", "disk")
+  file_details.make_symlink("eu/a.csv", "logs/latest.csv")
+  is_there_at_start = each(true, false)
+  if is_there_at_start { file_details.make_symlink("../disk", "logs/us") }
+  while_watching(() => {
+    if not is_there_at_start { file_details.make_symlink("../disk", "logs/us") }
+    warning = `warn: a link leads out of the tree, and isn't followed link="us"`
+    for time in [100ms, 10m, 10m, 10m] {
+      expect curve_after(time) == split
+      expect Log.lines.filter(line => not line.contains("scanned")) == [warning]
+    }
+
+    expect Log.lines.count(line => line.contains("reason=schedule")) == 3
+  })
+}
+
 test "a tree that goes away is followed again when it's back" {
   while_watching(() => {
     io.rename("logs", "aside")
