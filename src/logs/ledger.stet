@@ -311,6 +311,7 @@ fn Ledger.pass_on(edit self, take replaced: Replaced, edit feed: Feed) {
 fn Ledger.read_through(edit self, name: Str, id: FileId, edit due: Set<FileId>, edit feed: Feed) {
   proved require @names.file_of(name) == id
   claim is_in_step(old self, self, old feed, feed)
+  claim succeeds or Tree.open failed _ or io.File.stat failed _ or Ledger.follow failed _
   claim every other in old due { due.has(other) }
   claim if succeeds { due.has(id) or @logs.has(id) and was_followed(id) }
   claim every other: FileId {
