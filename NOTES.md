@@ -39,8 +39,8 @@
   4 and so on, and each rescan logs the total for the tree.
 - The first line after a hole of zero bytes is malformed, since it may be just the tail of a line. A
   hole is left if a log is truncated while a writer that doesn't append has it open.
-- A last line with no newline doesn't count, since `0.5,1,2` may be the start of `0.5,1,25`. `--once`
-  names each such log in a warning, and still exits with 0.
+- A last line with no newline doesn't count, since `0.5,1,2` may be the start of `0.5,1,25`.
+  `--once` names each such log in a warning, and still exits with 0.
 - A rotated file's name decides whether it counts. `eu.log` rotated to `eu.log.1` no longer has a
   log's suffix, so its points go. Renamed to `eu-old.log`, it still counts.
 - Hidden files and folders, and pipes, are ignored. So is `lost+found` directly under LOGS, whether

@@ -34,7 +34,7 @@ Cut the log to its first two lines, and 0.2 gets a block of its own, with a rate
 A line is `score,outcome,weight`, separated by commas or by whitespace, and counts once its newline
 is written. The score is any finite number, the outcome is from 0 to 1, and the weight is from
 0.000000001 to 1,000,000,000. Weights are rounded to nine places, so scale very small ones up:
-multiplying every weight in the tree by the same number leaves the rates as they should be.
+the rates depend only on how the weights in the whole tree compare.
 
 A header changes the order of the lines below it in its log, until the next header. Its three fields
 are `score`, `outcome` and `weight`, each once, in any order and letter case, and each may be in
@@ -95,8 +95,8 @@ a negative count or weight, is checked on every change.
   save is asked for, and that a rescan puts back a curve that someone removed or changed.
 - **What's logged,** and that the program goes quiet even if its own log is in the tree.
 - **What's in the tree:** which files are logs, which links lead out, listing and opening logs,
-  leaving alone the names outside a path that's looked at, and telling whether the curve's path leads
-  into the tree.
+  leaving alone the names outside a path that's looked at, and telling whether the curve's path
+  leads into the tree.
 - **The formats:** parsing one line or header, ordering scores, and the curve's text.
 - **That an append is cheap:** it reads no other log and lists no folder, and the fit's work hardly
   grows with the history. The built program's CPU time and reads are measured on two million scores.

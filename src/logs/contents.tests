@@ -29,6 +29,14 @@ test "a line that's too long is skipped, and the next one counts" {
   expect not contents.has_unfinished_line()
 }
 
+test "the line after a hole is malformed, even if it's a header" {
+  line = each("1,1,1", "weight,outcome,score")
+  hole = List.filled(each(1, max_line_bytes), u8(0))
+  (contents, malformed) = read_pieces([hole, concat([line, "\n2,1,3\n"])])
+  expect contents.points.map(point => points.value_of(point.score)) == [2.0]
+  expect malformed.map(it => it.line_number) == [1]
+}
+
 type Arrangement = Int where 0 <= it < 6
 type Spelling = lower | upper | quoted
 type NearHeader = other_names | repeated_name | commented | half_quoted | four_fields
