@@ -1,13 +1,10 @@
 # Notes
 
 ## Open questions
-- **Is it all right that package.stet now says `may read anything`?** The runtime won't say whether
-  a link out of the tree is broken, or leads to a folder, unless the program may read its target.
-  Only the target's kind and path are asked for. The limit could be `may read $1` again if broken
-  links, and links to any file, could be warned of too.
-- **What of a link whose target can't be reached, as behind a folder that's denied?** It may be
-  broken, or a region. Here it gets one warning that it "may lead out", unless it's a relative link
-  that never goes above LOGS.
+- **What of a link that leaves the tree, and comes back in through another link outside it?** The
+  program may not look there, so it's warned of as leading out. The exception is the link that LOGS
+  itself goes through. A way back by LOGS's own absolute path gets no warning, and one that may be by
+  a relative LOGS gets the "may lead out" warning.
 
 ## Rules that must always hold
 1. The fitted rate never goes down as the score goes up.
@@ -23,9 +20,22 @@
    arrived.
 8. Each point on disk counts once, and one that was cut or replaced stays under none of the file's
    names.
+9. After any changes, each curve is the one that a fit from scratch gives for exactly the files that
+   now belong to it, each counted once. Rules 1 to 8 hold for every curve.
+10. All curves in one saved file are of the same state of the logs, with the same last day.
+11. The whole tree's curve of all history is the same with `--by-region` and `--days` as without.
+12. Nothing outside LOGS is read.
 
 ## Other rules
-- There's one curve for the whole tree, and not one for each region.
+- A log name's region is the first folder of its path below LOGS, and its day is the last real date
+  in that path. A file is in a curve if one of its log names fits both the region and the window.
+- The last day is the latest day of any name whose log has a point. A window is the N calendar days
+  that end with it, so it moves back as well as forward. A log that can't be read has no points.
+- A date's digits are ASCII, and its year is from 0000 to 9999.
+- A region's name is written, and sorted, as the bytes of its folder's name, even if they aren't
+  UTF-8. A carriage return in it counts as a line break.
+- `undated=N` counts files and not names, including logs that have no points.
+- An append reads no other log and refits no history, and neither does a move of the windows.
 - Points with the same score are always in one block, and neighbors with exactly equal rates are
   merged. A score between two blocks is in neither, and is left to the dashboard.
 - With no points, the curve is just its header.
@@ -45,10 +55,13 @@
   log's suffix, so its points go. Renamed to `eu-old.log`, it still counts.
 - Hidden files and folders, and pipes, are ignored. So is `lost+found` directly under LOGS, whether
   or not it can be read. Deeper down it's an ordinary folder.
-- Symbolic links aren't followed. One that leads out of the tree, to a folder or under a log's name
-  to a file, is named in a warning when it's first seen, and not again at each rescan. A hidden
-  link, a broken one or one that stays in the tree gets no warning. One that's seen to go or
-  break, and then comes back, is named again.
+- Symbolic links aren't followed. One that leads out of the tree, whatever its name and whether or
+  not its target exists, is named in a warning when it's first seen, and not again at each rescan.
+  A hidden link, one named `lost+found` directly under LOGS, a loop or one that stays in the tree
+  gets no warning. One that's seen to go or to stay in, and then leads out, is named again.
+- Where the program can't tell, the warning is that the link "may lead out". That's so if it comes
+  back by `..` from a folder outside, or if its target is behind a folder that can't be read, unless
+  it's a relative link that never goes above LOGS.
 - A file with several log names is one log, and messages call it by one of them. Its points go with
   the last name. Copies are separate files, and each counts.
 - A change through any of a file's log names shows at once. One through another name (outside the
