@@ -24,7 +24,7 @@
    now belong to it, each counted once. Rules 1 to 8 hold for every curve.
 10. All curves in one saved file are of the same state of the logs, with the same last day.
 11. The whole tree's curve of all history is the same with `--by-region` and `--days` as without.
-12. Nothing outside LOGS is read.
+12. The program has no access outside LOGS, except to CURVE.
 
 ## Other rules
 - A log name's region is the first folder of its path below LOGS, and its day is the last real date

@@ -42,7 +42,7 @@ double quotes. No other names are understood: `label,prediction,weight` is a mal
 lines below it are still read in the order that held before it.
 
 A file counts once, however many hard links to it the tree has. Symbolic links aren't followed, and
-one that leads out of the tree, to a folder or under a log's name to a file, gets a warning.
+one that leads out of the tree gets a warning. The program may read no file outside the tree.
 
 The curve's file has to be outside the tree. Withdrawn files, rescans and malformed lines are logged
 to standard error. NOTES.md has the finer rules.

@@ -214,6 +214,10 @@ def test_symbolic_links():
         "loop.csv": "loop.csv",
         "latest.csv": "eu/d.csv",
         "around": "../site/eu",
+        "absolute.csv": os.path.abspath("site/eu/d.csv"),
+        "broken_inside.csv": "eu/gone",
+        "chain": ".hidden/d.csv",
+        "curve": "../site.csv",
     }
     for name, target in links.items():
         os.symlink(target, f"site/{name}")
@@ -223,7 +227,7 @@ def test_symbolic_links():
         logged = subprocess.run(command, check=True, capture_output=True, text=True).stderr
         assert logged.splitlines()[:-1] == [
             f'warn: a link leads out of the tree, and isn\'t followed link="{name}"'
-            for name in ["us", "us.csv"]
+            for name in ["broken.csv", "chain", "curve", "readme", "us", "us.csv"]
         ], logged
         assert Path("site.csv").read_text() == f"{HEADER}\n0.5,0.5,1.000000000,1,1\n"
 

@@ -145,7 +145,7 @@ fn Tree.examine(self, top: io.Folder, name: Str, stat: io.Stat, edit found: Foun
   if is_ignored(name) { return }
   has_log_name = @suffixes.any(suffix => name.ends_with(suffix))
   if stat.kind is :file and has_log_name { found.logs[name] = FileId.of(stat) }
-  if stat.kind is :link and links.warning_for(@top, top, name, has_log_name) is some(warning) {
+  if stat.kind is :link and links.warning_for(@top, top, name) is some(warning) {
     found.links[name] = warning
   }
 }

@@ -30,10 +30,12 @@ test "rotated files, hidden ones and links aren't logs" {
   expect find(["latest.csv", "linked", "linked/1.csv", "eu/1.csv.1", ".staging/5.csv"]) == Found {}
 }
 
-test "a link is reported only if it leads out to a folder, or to a file under a log's name" {
+test "a link is reported if it leads out, whatever its name and whether or not its target exists" {
   for path in ["disk/us/1.csv", "disk/shut/jp/1.csv", "logs2/1.csv"] { Fs.files[path] = [] }
   file_details.chmod("disk/shut", 0)
   file_details.chmod("logs/europe", 0)
+  file_details.make_symlink("../disk/us", "logs/.away")
+  file_details.make_symlink("old.csv", "logs/eu/.deep")
   out: LinkWarning? = :leads_out
   (name, target, warning): (Text, Path, LinkWarning?) = each(
     ("us", "../disk/us", out),
@@ -42,13 +44,21 @@ test "a link is reported only if it leads out to a folder, or to a file under a 
     ("eu/lost+found", "../../disk/us", out),
     ("up", "..", out),
     ("beside", "../logs2", out),
-    ("jp", "../disk/shut/jp", :unknown),
-    ("readme", "../disk/us/1.csv", none),
+    ("jp", "../disk/shut/jp", out),
+    ("readme", "../disk/us/1.csv", out),
+    ("broken.csv", "../disk/gone", out),
+    ("broken.csv", "../disk/us/1.csv/below", out),
+    ("broken.csv", "gone/../../disk", out),
+    ("chain", ".away/1.csv", out),
+    ("chain", "top.csv/../.away", out),
+    ("detour", "../disk/../logs/eu", :unknown),
+    ("latest.csv", "/here/logs/europe/4.csv", :unknown),
     (".us", "../disk/us", none),
     (".staging/us", "../../disk/us", none),
     ("lost+found", "../disk/us", none),
-    ("broken.csv", "../disk/gone", none),
-    ("broken.csv", "../disk/us/1.csv/below", none),
+    ("broken.csv", "eu/gone", none),
+    ("broken.csv", "/here/logs/gone/below", none),
+    ("chain", "eu/.deep/../..", none),
     ("loop.csv", "loop.csv", none),
     ("latest.csv", "eu/1.csv", none),
     ("latest.csv", "/here/logs/eu/1.csv", none),
@@ -60,6 +70,21 @@ test "a link is reported only if it leads out to a folder, or to a file under a 
   found = find([each("", name)])
   expect found.links.get(name) == warning and found.links.all((link, _) => link == name)
   expect found.logs.all((log, _) => not is_within(log, name)) and not found.failures.has(name)
+}
+
+test "a link may come back in by the link that the tree's own path goes through" {
+  file_details.make_symlink("logs", "current")
+  (top, target, warning): (Path, Path, LinkWarning?) = each(
+    ("/here/current", "/here/current/eu", none),
+    ("/here/current", "../current/eu", none),
+    ("/here/current", "/here/current/../disk", :leads_out),
+    ("current", "/here/logs/eu", none),
+    ("current", "/here/current/eu", :unknown),
+    ("current", "/mnt/current/us", :unknown),
+    ("logs", "/mnt/logs/us", :leads_out),
+  )
+  file_details.make_symlink(target, "logs/link")
+  expect Tree { top, suffixes: [] }.find_logs([""]).links.get("link") == warning
 }
 
 test "a path may name a file, a folder or nothing" {
