@@ -7,16 +7,7 @@ import ./tallies { Entry, Measure, point_total, share, total }
 
 const batch_size = 1 << 20
 
-pub type Feed {
-  fit: Fit,
-  pub readonly batch: List<Entry> = [],
-  pub readonly has_changes: Bool = false,
-  // What the fit held when it was handed over.
-  pub readonly first_entries: ProofOnly<List<Entry>>,
-}
-  claim if not @has_changes {
-    every measure: Measure { @total(measure) == total(@first_entries, measure) }
-  }
+pub type Feed { fit: Fit, pub readonly batch: List<Entry> = [] }
 
 // What the fit will hold once the batch is applied.
 pub spec fn Feed.total(self, measure: Measure) -> Int {
@@ -25,9 +16,8 @@ pub spec fn Feed.total(self, measure: Measure) -> Int {
 
 pub fn Feed.new(take fit: Fit) -> Feed {
   claim every measure: Measure { result.total(measure) == total((old fit).entries(), measure) }
-  claim result.first_entries == (old fit).entries()
 
-  Feed { first_entries: proof_only(fit.entries()), fit }
+  Feed { fit }
 }
 
 pub fn Feed.add(edit self, points: [Point]) {
@@ -63,7 +53,6 @@ fn Feed.push(edit self, change: Entry) {
     @total(measure) == (old self).total(measure) + share(change, measure)
   }
 
-  @has_changes = true
   @batch.push(change)
   if @batch.size == batch_size { @fit.apply(replace(edit @batch, [])) }
 }

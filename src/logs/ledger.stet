@@ -5,10 +5,12 @@ import io
 import logging
 import system { FsError }
 import xxh
-import /src/fit/feed { Feed }
-import /src/fit/tallies { Measure, point_total }
+import /src/fit/feeds { Feeds }
+import /src/fit/scopes { Scope }
+import /src/fit/tallies { Measure }
 import ./contents { Contents }
 import ./listing { FileId, Found, Tree, is_among }
+import ./contribution { Contribution }
 import ./names { Names }
 
 const chunk_bytes = 1 << 16
@@ -22,7 +24,7 @@ pub type Ledger {
   pub readonly tree: Tree,
   names: Names = Names.new(),
   // A log is a file and not a name, so it counts once however many names it has.
-  logs: Map<FileId, Contents> = Map(),
+  logs: Map<FileId, Contribution> = Map(),
   unreadable: Map<Text, FsError> = Map(),
   // The symbolic links that have been warned of.
   links: Set<Text> = Set(),
@@ -41,22 +43,23 @@ pub data Summary {
 type Withdrawal = removed | truncated | replaced | unreadable
 
 // A log whose last name now leads to the file `id`.
-type Replaced { name: Text, id: FileId, log: Contents }
+type Replaced { name: Text, id: FileId, log: Contribution }
 
-// A total over all the points that are remembered.
-pub spec fn Ledger.total(self, measure: Measure) -> Int {
-  @logs.values().sum(log => point_total(log.points, measure))
+// A total over the remembered points of the logs that are in `scope`.
+pub spec fn Ledger.total(self, scope: Scope, measure: Measure) -> Int {
+  @logs.values().sum(log => log.total(scope, measure))
 }
 
-// Whether the fit was fed just what the ledger came to remember, less just what it forgot.
-pub spec fn is_in_step(was: Ledger, now: Ledger, feed_was: Feed, feed_now: Feed) -> Bool {
-  every measure: Measure {
-    feed_now.total(measure) - feed_was.total(measure) == now.total(measure) - was.total(measure)
+// Whether each fit was fed just what the ledger came to remember, less just what it forgot.
+pub spec fn is_in_step(was: Ledger, now: Ledger, feeds_were: Feeds, feeds_now: Feeds) -> Bool {
+  every scope: Scope, measure: Measure {
+    feeds_now.total(scope, measure) - feeds_were.total(scope, measure)
+      == now.total(scope, measure) - was.total(scope, measure)
   }
 }
 
-spec fn held_by(replaced: [Replaced], measure: Measure) -> Int {
-  replaced.sum(each => point_total(each.log.points, measure))
+spec fn held_by(replaced: [Replaced], scope: Scope, measure: Measure) -> Int {
+  replaced.sum(each => each.log.total(scope, measure))
 }
 
 // Whether `now` begins with bytes that have the size and the checksum of `was`.
@@ -66,8 +69,8 @@ spec fn seems_appended(was: [u8], now: [u8]) -> Bool {
 
 spec fn Ledger.is_fooled_by(self, id: FileId, bytes: [u8]) -> Bool {
   @logs.get(id) is some(log)
-    and seems_appended(log.bytes, bytes)
-    and not log.bytes.is_prefix_of(bytes)
+    and seems_appended(log.contents.bytes, bytes)
+    and not log.contents.bytes.is_prefix_of(bytes)
 }
 
 spec fn was_followed(id: FileId) -> Bool {
@@ -98,7 +101,7 @@ spec fn is_same_but_for(id: FileId, was: Ledger, now: Ledger) -> Bool {
 }
 
 pub fn Ledger.new(take tree: Tree) -> Ledger {
-  claim every measure: Measure { result.total(measure) == 0 }
+  claim every scope: Scope, measure: Measure { result.total(scope, measure) == 0 }
 
   Ledger { tree }
 }
@@ -110,25 +113,29 @@ pub fn Ledger.unreadable_paths(self) -> List<Text> { @unreadable.keys() }
 
 // Returns one name of each log whose last line has no newline.
 pub fn Ledger.unfinished_logs(self) -> List<Text> {
-  @logs.filter_map((id, log) => if log.has_unfinished_line() { @names.name_of(id) } else { none })
+  @logs.filter_map((id, log) => if log.contents.has_unfinished_line() {
+    @names.name_of(id)
+  } else {
+    none
+  })
 }
 
 pub fn Ledger.summary(self) -> Summary {
   var summary = Summary { unreadable: @unreadable.size }
   for _, log in @logs {
     summary.logs += 1
-    summary.points += log.points.size
-    summary.malformed_lines += log.malformed_count
-    if log.has_unfinished_line() { summary.unfinished_lines += 1 }
+    summary.points += log.contents.points.size
+    summary.malformed_lines += log.contents.malformed_count
+    if log.contents.has_unfinished_line() { summary.unfinished_lines += 1 }
   }
 
   summary
 }
 
-// Looks again at everything at or below `paths`, and feeds the fit each point that has come or
+// Looks again at everything at or below `paths`, and feeds the fits each point that has come or
 // gone. It goes only by what it finds, so it needn't know what happened there, or in what order.
-pub fn Ledger.reconcile(edit self, paths: [Text], edit feed: Feed) {
-  claim is_in_step(old self, self, old feed, feed)
+pub fn Ledger.reconcile(edit self, paths: [Text], edit feeds: Feeds) {
+  claim is_in_step(old self, self, old feeds, feeds)
 
   // Each file that has a name at or below `paths`, or had one, has just been read. It's kept unless
   // that failed, or it has no name left.
@@ -148,12 +155,12 @@ pub fn Ledger.reconcile(edit self, paths: [Text], edit feed: Feed) {
 
   var found = @tree.find_logs(paths)
   @record_links(paths, found)
-  var due = @update_names(paths, found, edit feed)
+  var due = @update_names(paths, found, edit feeds)
   var looked_at = copy paths
 
   // There's another round only if a name turns out to have changed since it was listed.
   while not due.is_empty() {
-    invariant is_in_step(old self, self, old feed, feed)
+    invariant is_in_step(old self, self, old feeds, feeds)
     invariant every name, _ in found.logs {
       @names.file_of(name) is not none or failed_to_open(name)
     }
@@ -172,7 +179,7 @@ pub fn Ledger.reconcile(edit self, paths: [Text], edit feed: Feed) {
 
     round = replace(edit due, Set())
     for id in round {
-      invariant is_in_step(old self, self, old feed, feed)
+      invariant is_in_step(old self, self, old feeds, feeds)
       invariant every name, _ in found.logs {
         @names.file_of(name) is not none or failed_to_open(name)
       }
@@ -191,9 +198,9 @@ pub fn Ledger.reconcile(edit self, paths: [Text], edit feed: Feed) {
 
       name = @names.name_of(id) else continue
       looked_at.push(name)
-      @read_through(name, id, edit due, edit feed) catch e {
+      @read_through(name, id, edit due, edit feeds) catch e {
         found.failures[name] = e.reason
-        @withdraw(id, name, :unreadable, edit feed)
+        @withdraw(id, name, :unreadable, edit feeds)
       }
     }
   }
@@ -203,9 +210,9 @@ pub fn Ledger.reconcile(edit self, paths: [Text], edit feed: Feed) {
 
 // Returns the files that have a name at or below `paths`, or had one. A file that has lost a name
 // has to be read again through another, since it may have been changed through that one first.
-fn Ledger.update_names(edit self, paths: [Text], found: Found, edit feed: Feed) -> Set<FileId> {
+fn Ledger.update_names(edit self, paths: [Text], found: Found, edit feeds: Feeds) -> Set<FileId> {
   proved require every name, _ in found.logs { is_among(name, paths) }
-  claim is_in_step(old self, self, old feed, feed)
+  claim is_in_step(old self, self, old feeds, feeds)
   claim every name, id in found.logs { @names.file_of(name) == id }
   claim every name: Text {
     if is_among(name, paths) {
@@ -217,9 +224,11 @@ fn Ledger.update_names(edit self, paths: [Text], found: Found, edit feed: Feed) 
   var due = Set<FileId>(), replaced = List<Replaced>()
   known = @names.within(paths)
   for name, id in known {
-    invariant every measure: Measure {
-      feed.total(measure) - (old feed).total(measure)
-        == @total(measure) + held_by(replaced, measure) - (old self).total(measure)
+    invariant every scope: Scope, measure: Measure {
+      feeds.total(scope, measure) - (old feeds).total(scope, measure)
+        == @total(scope, measure)
+          + held_by(replaced, scope, measure)
+          - (old self).total(scope, measure)
     }
 
     invariant every other: Text {
@@ -246,14 +255,16 @@ fn Ledger.update_names(edit self, paths: [Text], found: Found, edit feed: Feed) 
       replaced.push(Replaced { name, id: new_id, log })
     } else {
       is_hidden_by_failure = listing.is_within_any(name, path => found.failures.has(path))
-      withdraw_log(log, name, if is_hidden_by_failure { :unreadable } else { :removed }, edit feed)
+      withdraw_log(log, name, if is_hidden_by_failure { :unreadable } else { :removed }, edit feeds)
     }
   }
 
   while replaced.pop() is some(each) {
-    invariant every measure: Measure {
-      feed.total(measure) - (old feed).total(measure)
-        == @total(measure) + held_by(replaced, measure) - (old self).total(measure)
+    invariant every scope: Scope, measure: Measure {
+      feeds.total(scope, measure) - (old feeds).total(scope, measure)
+        == @total(scope, measure)
+          + held_by(replaced, scope, measure)
+          - (old self).total(scope, measure)
     }
 
     invariant every other in replaced { found.logs.get(other.name) == other.id }
@@ -263,11 +274,11 @@ fn Ledger.update_names(edit self, paths: [Text], found: Found, edit feed: Feed) 
       }
     }
 
-    @pass_on(each, edit feed)
+    @pass_on(each, edit feeds)
   }
 
   for name, id in found.logs {
-    invariant is_in_step(old self, self, old feed, feed)
+    invariant is_in_step(old self, self, old feeds, feeds)
     invariant every other: Text {
       if is_among(other, paths) and @names.file_of(other) is some(file) {
         found.logs.get(other) == file
@@ -288,7 +299,7 @@ fn Ledger.update_names(edit self, paths: [Text], found: Found, edit feed: Feed) 
 }
 
 // If that was the file's last name, this forgets its log and returns it.
-fn Ledger.remove_name(edit self, name: Str, id: FileId) -> Contents? {
+fn Ledger.remove_name(edit self, name: Str, id: FileId) -> Contribution? {
   proved require @names.file_of(name) == id
 
   @names.remove(name)
@@ -297,20 +308,20 @@ fn Ledger.remove_name(edit self, name: Str, id: FileId) -> Contents? {
 
 // A file that takes a log's place may begin with the same bytes, as when rsync brings a longer
 // copy. So it starts with the old one's points, and reading it shows whether they stay.
-fn Ledger.pass_on(edit self, take replaced: Replaced, edit feed: Feed) {
+fn Ledger.pass_on(edit self, take replaced: Replaced, edit feeds: Feeds) {
   proved require @names.file_of(replaced.name) is none
     or @names.file_of(replaced.name) == replaced.id
 
   Replaced { name, id, log } = take replaced
   @names.add(name, id)
-  if @logs.has(id) { withdraw_log(log, name, :replaced, edit feed) } else { @remember(id, log) }
+  if @logs.has(id) { withdraw_log(log, name, :replaced, edit feeds) } else { @remember(id, log) }
 }
 
 // Reads the file `id`. If `name` no longer leads to it, this corrects the names instead, and the
 // files that it affects become due.
-fn Ledger.read_through(edit self, name: Str, id: FileId, edit due: Set<FileId>, edit feed: Feed) {
+fn Ledger.read_through(edit self, name: Str, id: FileId, edit due: Set<FileId>, edit feeds: Feeds) {
   proved require @names.file_of(name) == id
-  claim is_in_step(old self, self, old feed, feed)
+  claim is_in_step(old self, self, old feeds, feeds)
   claim succeeds or Tree.open failed _ or io.File.stat failed _ or Ledger.follow failed _
   claim every other in old due { due.has(other) }
   claim if succeeds { due.has(id) or @logs.has(id) and was_followed(id) }
@@ -337,16 +348,16 @@ fn Ledger.read_through(edit self, name: Str, id: FileId, edit due: Set<FileId>, 
   file = @tree.open(name) catch e {
     if not listing.means_gone(e.reason) { fail e }
     due.add(id)
-    if @remove_name(name, id) is some(log) { withdraw_log(log, name, :removed, edit feed) }
+    if @remove_name(name, id) is some(log) { withdraw_log(log, name, :removed, edit feeds) }
     return
   }
 
   opened = FileId.of(file.stat())
-  if opened == id { return @follow(id, name, file, edit feed) }
+  if opened == id { return @follow(id, name, file, edit feeds) }
 
   due.extend([id, opened])
   match @remove_name(name, id) {
-    some(log) => @pass_on(Replaced { name, id: opened, log }, edit feed)
+    some(log) => @pass_on(Replaced { name, id: opened, log }, edit feeds)
     none => @names.add(name, opened)
   }
 }
@@ -378,9 +389,9 @@ fn Ledger.record_failures(edit self, paths: [Text], failures: Map<Text, FsError>
   for path, reason in failures { @unreadable[path] = reason }
 }
 
-fn Ledger.follow(edit self, id: FileId, name: Str, file: io.File, edit feed: Feed) {
+fn Ledger.follow(edit self, id: FileId, name: Str, file: io.File, edit feeds: Feeds) {
   proved require @names.has_file(id)
-  claim is_in_step(old self, self, old feed, feed)
+  claim is_in_step(old self, self, old feeds, feeds)
   claim is_same_but_for(id, old self, self)
   claim @logs.has(id) or fails
   claim never uses files except [files.read]
@@ -389,29 +400,29 @@ fn Ledger.follow(edit self, id: FileId, name: Str, file: io.File, edit feed: Fee
   // it held before. The exception is a rewrite that has the same checksum.
   claim every bytes: List<u8> {
     if succeeds and io.holds(file.name, bytes) and not (old self).is_fooled_by(id, bytes) {
-      @logs.get(id) is some(log) and log.points == contents.points_in(bytes)
+      @logs.get(id) is some(log) and log.contents.points == contents.points_in(bytes)
     }
   }
 
-  if @logs.get(id) is some(known) and rewrite_of(file, known) is some(reason) {
-    @withdraw(id, name, reason, edit feed)
+  if @logs.get(id) is some(known) and rewrite_of(file, known.contents) is some(reason) {
+    @withdraw(id, name, reason, edit feeds)
   }
 
-  var log = @logs.swap_remove(id) else Contents.new()
-  read_rest(file, name, edit log, edit feed) catch e {
-    @remember(id, log)  // The fit has been given what was read before the failure.
+  var log = @logs.swap_remove(id) else Contribution.new()
+  read_rest(file, name, edit log, edit feeds) catch e {
+    @remember(id, log)  // The fits have been given what was read before the failure.
     fail e
   }
 
   @remember(id, log)
 }
 
-fn Ledger.remember(edit self, id: FileId, take log: Contents) {
+fn Ledger.remember(edit self, id: FileId, take log: Contribution) {
   proved require @names.has_file(id) and not @logs.has(id)
   claim is_same_but_for(id, old self, self)
   claim @logs.get(id) is some(kept) and identical(kept, old log)
-  claim every measure: Measure {
-    @total(measure) == (old self).total(measure) + point_total((old log).points, measure)
+  claim every scope: Scope, measure: Measure {
+    @total(scope, measure) == (old self).total(scope, measure) + (old log).total(scope, measure)
   }
 
   @logs[id] = log
@@ -461,32 +472,32 @@ fn checksum_of_start(file: io.File, size: Size) -> u64 {
   hash.digest()
 }
 
-fn read_rest(file: io.File, name: Str, edit log: Contents, edit feed: Feed) {
+fn read_rest(file: io.File, name: Str, edit log: Contribution, edit feeds: Feeds) {
   claim every bytes: List<u8> {
-    if succeeds and io.holds(file.name, bytes) and (old log).bytes.is_prefix_of(bytes) {
-      log.bytes == bytes
+    if succeeds and io.holds(file.name, bytes) and (old log).contents.bytes.is_prefix_of(bytes) {
+      log.contents.bytes == bytes
     }
   }
 
-  claim every measure: Measure {
-    feed.total(measure) - (old feed).total(measure)
-      == point_total(log.points, measure) - point_total((old log).points, measure)
+  claim every scope: Scope, measure: Measure {
+    feeds.total(scope, measure) - (old feeds).total(scope, measure)
+      == log.total(scope, measure) - (old log).total(scope, measure)
   }
 
   end = file.size()
-  malformed_before = log.malformed_count
+  malformed_before = log.contents.malformed_count
   var buffer = List.filled(chunk_bytes, u8(0)), malformed_count = malformed_before
-  while log.size < end {
+  while log.contents.size < end {
     invariant every bytes: List<u8> {
-      if io.holds(file.name, bytes) and (old log).bytes.is_prefix_of(bytes) {
-        log.bytes.is_prefix_of(bytes) and end == bytes.size
+      if io.holds(file.name, bytes) and (old log).contents.bytes.is_prefix_of(bytes) {
+        log.contents.bytes.is_prefix_of(bytes) and end == bytes.size
       }
     }
 
-    count = file.read_at(log.size, edit buffer[..min(chunk_bytes, end - log.size)])
+    count =
+      file.read_at(log.contents.size, edit buffer[..min(chunk_bytes, end - log.contents.size)])
     if count == 0 { break }
-    first_new = log.points.size
-    log.add(buffer[..count], line => {
+    log.add(buffer[..count], edit feeds, line => {
       malformed_count += 1
       if malformed_count <= max_lines_named {
         logging.warn("malformed line", [
@@ -496,8 +507,6 @@ fn read_rest(file: io.File, name: Str, edit log: Contents, edit feed: Feed) {
         ])
       }
     })
-
-    feed.add(log.points[first_new..])
   }
 
   report_unnamed(name, malformed_before, malformed_count)
@@ -512,28 +521,28 @@ fn report_unnamed(name: Str, malformed_before: Size, malformed_now: Size) {
   }
 }
 
-fn Ledger.withdraw(edit self, id: FileId, name: Str, reason: Withdrawal, edit feed: Feed) {
-  claim is_in_step(old self, self, old feed, feed)
+fn Ledger.withdraw(edit self, id: FileId, name: Str, reason: Withdrawal, edit feeds: Feeds) {
+  claim is_in_step(old self, self, old feeds, feeds)
   claim is_same_but_for(id, old self, self)
   claim not @logs.has(id)
   claim if (old @logs).get(id) is some(log) {
-    every measure: Measure {
-      feed.total(measure) == (old feed).total(measure) - point_total(log.points, measure)
+    every scope: Scope, measure: Measure {
+      feeds.total(scope, measure) == (old feeds).total(scope, measure) - log.total(scope, measure)
     }
   }
 
-  if @logs.swap_remove(id) is some(log) { withdraw_log(log, name, reason, edit feed) }
+  if @logs.swap_remove(id) is some(log) { withdraw_log(log, name, reason, edit feeds) }
 }
 
-fn withdraw_log(log: Contents, name: Str, reason: Withdrawal, edit feed: Feed) {
-  claim every measure: Measure {
-    feed.total(measure) == (old feed).total(measure) - point_total(log.points, measure)
+fn withdraw_log(log: Contribution, name: Str, reason: Withdrawal, edit feeds: Feeds) {
+  claim every scope: Scope, measure: Measure {
+    feeds.total(scope, measure) == (old feeds).total(scope, measure) - log.total(scope, measure)
   }
 
-  feed.withdraw(log.points)
+  log.withdraw(edit feeds)
   logging.info("withdrew file", [
     ("file", "{name}"),
     ("reason", "{reason}"),
-    ("points", "{log.points.size}"),
+    ("points", "{log.contents.points.size}"),
   ])
 }

@@ -1,6 +1,5 @@
 import file_details
 import system { FakeDisk, FakeLog }
-import /src/fit/fit { Fit }
 import /src/fit/points
 
 with Fs, Disk, FileInfo, FileControl = FakeDisk.new(), Log = FakeLog.new()
@@ -16,9 +15,9 @@ fn Follower.new() -> Follower {
 fn Follower.look_at(edit self, path: Str) -> Int { @look_at_all([path]) }
 
 fn Follower.look_at_all(edit self, paths: [Text]) -> Int {
-  var feed = Feed.new(Fit.new())
-  @ledger.reconcile(paths, edit feed)
-  changes = feed.batch
+  var feeds = Feeds.new(Map())
+  @ledger.reconcile(paths, edit feeds)
+  changes = feeds.open.get(scopes.everything)?.batch else return 0
   for change in changes {
     score = points.value_of(change.score)
     if change.tally.points > 0 {

@@ -1,18 +1,24 @@
 // The file that dashboards read.
 import /src/fit/blocks { Block }
+import /src/fit/feeds { Fits }
 import /src/fit/points { Exact, value_of }
+import /src/fit/scopes { everything }
 import /src/fit/tallies { Tally }
 
 const billion = 1_000_000_000
 
-internal fn render(blocks: [Block]) -> Text {
+internal fn render(fits: Fits) -> Text {
   var text = "min_score,max_score,rate,weight,points\n"
-  for block in blocks {
-    scores = "{value_of(block.low)},{value_of(block.high)}"
-    text.add("{scores},{rate(block.tally)},{weight(block.tally)},{block.tally.points}\n")
+  if fits.get(everything) is some(fit) {
+    for block in fit.blocks() { text.add(row(block)) }
   }
 
   text
+}
+
+fn row(block: Block) -> Text {
+  scores = "{value_of(block.low)},{value_of(block.high)}"
+  "{scores},{rate(block.tally)},{weight(block.tally)},{block.tally.points}\n"
 }
 
 // It's rounded once, from the exact totals. Dividing floats could swap two rates that nearly tie.
@@ -40,18 +46,15 @@ fn weight(tally: Tally) -> Text {
   "{tally.weight / billion}.{Int(tally.weight % billion).zero_pad(9)}".without_trailing_zeros()
 }
 
-test "a curve has a row for each block" {
+test "a block's row has its scores, rate, weight and count" {
   two_thirds = Tally { points: 2, weight: 1_500_000_000, hits: 1_000_000_000_000_000_000 }
   heavy = Tally { points: 100, weight: i128(100) * billion * billion, hits: 0 }
   blocks = [
     Block { low: points.score_of(-2.5), high: points.score_of(0.1), tally: heavy },
     Block { low: points.score_of(3.0), high: points.score_of(3.0), tally: two_thirds },
   ]
-  expect render(blocks).lines() == [
-    "min_score,max_score,rate,weight,points",
-    "-2.5,0.1,0.000000000,100000000000,100",
-    "3,3,0.666666667,1.5,2",
-  ]
+  expect blocks.map(block => row(block))
+    == ["-2.5,0.1,0.000000000,100000000000,100\n", "3,3,0.666666667,1.5,2\n"]
 }
 
 test "a row reads back as its block" (
@@ -64,7 +67,7 @@ test "a row reads back as its block" (
   if not low.is_finite() or not high.is_finite() { return }  // A log can't hold any other.
   tally = Tally { points: count, weight: total.units, hits: i128(total.units) * mean.units }
   block = Block { low: points.score_of(low), high: points.score_of(high), tally }
-  fields = render([block]).lines()[1].split(',').map(field => copy field)
+  fields = row(block).lines()[0].split(',').map(field => copy field)
   expect fields.size == 5 and fields[0].to_float() == low and fields[1].to_float() == high
   expect Exact.read(fields[2]) == mean and Exact.read(fields[3]) == total
   expect fields[4].to_int() == count

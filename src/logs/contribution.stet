@@ -1,0 +1,55 @@
+// What has been read of one log, and which fits have its points.
+import /src/fit/feeds { Feeds }
+import /src/fit/scopes { Scope, everything }
+import /src/fit/tallies { Measure, point_total }
+import ./contents { Contents, Malformed }
+
+internal type Contribution {
+  internal readonly contents: Contents = Contents.new(),
+  // These are besides `everything`, so a program that keeps one curve allocates nothing for them.
+  internal readonly scopes: Set<Scope> = Set(),
+}
+  claim not @scopes.has(everything)
+
+internal spec fn Contribution.is_in(self, scope: Scope) -> Bool {
+  scope == everything or @scopes.has(scope)
+}
+
+// What the log contributes to the fit of `scope`.
+internal spec fn Contribution.total(self, scope: Scope, measure: Measure) -> Int {
+  if @is_in(scope) { point_total(@contents.points, measure) } else { 0 }
+}
+
+internal fn Contribution.new() -> Contribution {
+  claim result.contents.bytes.size == 0 and result.scopes.is_empty()
+
+  Contribution {}
+}
+
+// Takes the file's next bytes, and feeds their points to each of its fits.
+internal fn Contribution.add(
+  edit self,
+  bytes: [u8],
+  edit feeds: Feeds,
+  on_malformed: fn(Malformed),
+) {
+  claim @contents.bytes == old @contents.bytes + bytes and identical(@scopes, old @scopes)
+  claim every scope: Scope, measure: Measure {
+    feeds.total(scope, measure) - (old feeds).total(scope, measure)
+      == @total(scope, measure) - (old self).total(scope, measure)
+  }
+
+  first_new = @contents.points.size
+  @contents.add(bytes, on_malformed)
+  feeds.add(everything, @contents.points[first_new..])
+  for scope in @scopes { feeds.add(scope, @contents.points[first_new..]) }
+}
+
+internal fn Contribution.withdraw(self, edit feeds: Feeds) {
+  claim every scope: Scope, measure: Measure {
+    feeds.total(scope, measure) == (old feeds).total(scope, measure) - @total(scope, measure)
+  }
+
+  feeds.withdraw(everything, @contents.points)
+  for scope in @scopes { feeds.withdraw(scope, @contents.points) }
+}
