@@ -1,10 +1,11 @@
-// calibrate LOGS CURVE [--suffix SUFFIX]... [--rescan-every DURATION] [--once]
+// calibrate LOGS CURVE [--by-region] [--suffix SUFFIX]... [--rescan-every DURATION] [--once]
 //
 // Keeps an isotonic fit of the prediction logs below LOGS in the file CURVE.
 import cli
 import io
 import logging
 import ./logs/listing { Tree }
+import ./logs/plan { Plan }
 import ./watch/calibration { Calibration }
 import ./watch/watcher
 
@@ -15,6 +16,7 @@ claim never uses files except [files.read, Calibration.publish]
 data Options {
   logs: cli.File,                // the folder of logs
   curve: cli.File,               // the CSV file to write, outside that folder
+  by_region: Bool,               // add curves for each folder directly under LOGS
   suffixes: List<Text>,          // how a log's name ends, in place of .csv and .log
   rescan_every: Interval = 10m,  // how often to look for changes that had no event
   once: Bool,                    // write the curve and exit
@@ -56,7 +58,7 @@ fn run(options: Options) -> u8 {
     return cli.report(cli.invalid("calibrate", "CURVE has to be outside LOGS"))
   }
 
-  calibration = Calibration.new(tree, output)
+  calibration = Calibration.new(tree, output, Plan { by_region: options.by_region })
   if options.once { return run_once(calibration) }
 
   // A signal needs no handler, since the curve is replaced in one step and nothing else is saved.

@@ -2,9 +2,10 @@
 import file_details
 import io
 import sim
+import system
 import server/scenarios {
-  CommandResult, check_all_or_nothing, main_host, read_file, remove_file, run_command,
-  start_command, wait, write_file,
+  CommandResult, check_all_or_nothing, main_host, read_file, read_file_bytes, remove_file,
+  run_command, start_command, wait, write_file,
 }
 
 const header = "min_score,max_score,rate,weight,points\n"
@@ -37,12 +38,13 @@ test "the logs of a tree are fitted together" with scenarios {
 }
 
 // Runs --once on a tree that has just `files`, and returns what it logged.
-fn expect_rows(files: [(Text, Text)], rows: [Str]) -> Text {
+fn expect_rows(files: [(Text, Text)], rows: [Str], options: Str = "") -> Text {
+  first_line = if options.is_empty() { copy header } else { "region,days,last_day,{header}" }
   var logged = ""
   scenarios.run(main, autostart: false, () => {
     for (name, text) in files { write_file("logs/{name}", text) }
-    run = run_command("--once logs curve")
-    expect run.exit_code == 0 and read_file("curve") == "{header}{rows.join("\n")}\n"
+    run = run_command("--once logs curve {options}")
+    expect run.exit_code == 0 and read_file("curve") == "{first_line}{rows.join("\n")}\n"
     logged = run.stderr
   })
 
@@ -86,6 +88,53 @@ test "lost+found is left out only at the top, and a copy of a log counts" with s
     ],
     ["0.2,0.2,0.000000000,1,1", "0.6,0.6,1.000000000,2,2"],
   )
+}
+
+test "--by-region adds a curve for each folder at the top that has points" with scenarios {
+  _ = expect_rows(
+    [
+      ("eu/a.csv", "0.1,0,1\n0.2,1,1\n"),
+      ("eu/north/b.csv", "0.4,1,2\n"),
+      ("US/a.csv", "0.3,0,3\n"),
+      ("top.csv", "0.9,1,2\n"),
+      ("jp/empty.csv", "score,outcome,weight\n"),
+      (`x,"y"/a.csv`, "0.05,0,1\n"),
+    ],
+    [
+      ",,,0.05,0.1,0.000000000,2,2",
+      ",,,0.2,0.3,0.250000000,4,2",
+      ",,,0.4,0.9,1.000000000,4,2",
+      "US,,,0.3,0.3,0.000000000,3,1",
+      "eu,,,0.1,0.1,0.000000000,1,1",
+      "eu,,,0.2,0.4,1.000000000,3,2",
+      `"x,""y""",,,0.05,0.05,0.000000000,1,1`,
+    ],
+    "--by-region",
+  )
+}
+
+test "regions are written and ordered as their bytes, and quoted only if need be" with scenarios {
+  // Each has a folder's name and its field. As text, the escape for 0x80 would come after the é.
+  regions: List<(List<u8>, List<u8>)> = [
+    (concat([" a"]), concat([" a"])),
+    (concat(["a"]), concat(["a"])),
+    (concat(["a\nb"]), concat(["\"a\nb\""])),
+    (concat(["a\rb"]), concat(["\"a\rb\""])),
+    (concat(["a\""]), concat([`"a"""`])),
+    (concat(["a,"]), concat([`"a,"`])),
+    ([0x80], [0x80]),
+    (concat(["é"]), concat(["é"])),
+  ]
+  scenarios.run(main, autostart: false, () => {
+    var expected = concat(["region,days,last_day,{header},,,1,1,1.000000000,8,8\n"])
+    for (name, field) in regions {
+      write_file("logs/{system.decode_file_name(name)}/a.csv", "1,1,1\n")
+      expected.extend(concat([field, ",,,1,1,1.000000000,1,1\n"]))
+    }
+
+    expect run_command("--once logs curve --by-region").exit_code == 0
+    expect read_file_bytes("curve") == expected
+  })
 }
 
 test "--once names each log whose last line has no newline, and succeeds" with scenarios {

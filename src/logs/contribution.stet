@@ -53,3 +53,23 @@ internal fn Contribution.withdraw(self, edit feeds: Feeds) {
   feeds.withdraw(everything, @contents.points)
   for scope in @scopes { feeds.withdraw(scope, @contents.points) }
 }
+
+// Only the fits that it leaves or joins are changed.
+internal fn Contribution.move_to(edit self, take scopes: Set<Scope>, edit feeds: Feeds) {
+  proved require not scopes.has(everything)
+  claim identical(@scopes, old scopes) and identical(@contents, old @contents)
+  claim every scope: Scope, measure: Measure {
+    feeds.total(scope, measure) - (old feeds).total(scope, measure)
+      == @total(scope, measure) - (old self).total(scope, measure)
+  }
+
+  for scope in @scopes {
+    if not scopes.has(scope) { feeds.withdraw(scope, @contents.points) }
+  }
+
+  for scope in scopes {
+    if not @scopes.has(scope) { feeds.add(scope, @contents.points) }
+  }
+
+  @scopes = scopes
+}

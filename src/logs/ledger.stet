@@ -6,12 +6,15 @@ import logging
 import system { FsError }
 import xxh
 import /src/fit/feeds { Feeds }
-import /src/fit/scopes { Scope }
+import /src/fit/scopes { Scope, everything }
 import /src/fit/tallies { Measure }
 import ./contents { Contents }
 import ./listing { FileId, Found, Tree, is_among }
 import ./contribution { Contribution }
 import ./names { Names }
+import ./plan { Plan }
+
+part placing
 
 const chunk_bytes = 1 << 16
 
@@ -22,15 +25,20 @@ const max_lines_named = 20
 // Paths are relative to the top of the tree, which is "".
 pub type Ledger {
   pub readonly tree: Tree,
+  pub readonly plan: Plan = Plan {},
   names: Names = Names.new(),
   // A log is a file and not a name, so it counts once however many names it has.
   logs: Map<FileId, Contribution> = Map(),
   unreadable: Map<Text, FsError> = Map(),
   // The symbolic links that have been warned of.
   links: Set<Text> = Set(),
+  // The files whose names or points may have changed since `place_logs`.
+  unplaced: Set<FileId> = Set(),
 }
   // A log's points go with its last name.
   claim every id, _ in @logs { @names.has_file(id) }
+  claim @plan.has_one_curve()
+    or every id, log in @logs { @unplaced.has(id) or is_placed(log, id, @names, @plan) }
 
 pub data Summary {
   logs: Int = 0,
@@ -100,10 +108,10 @@ spec fn is_same_but_for(id: FileId, was: Ledger, now: Ledger) -> Bool {
   }
 }
 
-pub fn Ledger.new(take tree: Tree) -> Ledger {
+pub fn Ledger.new(take tree: Tree, take plan: Plan = Plan {}) -> Ledger {
   claim every scope: Scope, measure: Measure { result.total(scope, measure) == 0 }
 
-  Ledger { tree }
+  Ledger { tree, plan }
 }
 
 pub fn Ledger.pin_tree(edit self) { @tree.pin() }
@@ -291,17 +299,25 @@ fn Ledger.update_names(edit self, paths: [Text], found: Found, edit feeds: Feeds
 
     invariant every other, file in known { found.logs.get(other) == file or due.has(file) }
 
-    @names.add(name, id)
+    @add_name(name, id)
     due.add(id)
   }
 
   due
 }
 
+fn Ledger.add_name(edit self, name: Str, id: FileId) {
+  proved require @names.file_of(name) is none or @names.file_of(name) == id
+
+  @note_change(id)
+  @names.add(name, id)
+}
+
 // If that was the file's last name, this forgets its log and returns it.
 fn Ledger.remove_name(edit self, name: Str, id: FileId) -> Contribution? {
   proved require @names.file_of(name) == id
 
+  @note_change(id)
   @names.remove(name)
   if @names.has_file(id) { none } else { @logs.swap_remove(id) }
 }
@@ -313,7 +329,7 @@ fn Ledger.pass_on(edit self, take replaced: Replaced, edit feeds: Feeds) {
     or @names.file_of(replaced.name) == replaced.id
 
   Replaced { name, id, log } = take replaced
-  @names.add(name, id)
+  @add_name(name, id)
   if @logs.has(id) { withdraw_log(log, name, :replaced, edit feeds) } else { @remember(id, log) }
 }
 
@@ -358,7 +374,7 @@ fn Ledger.read_through(edit self, name: Str, id: FileId, edit due: Set<FileId>, 
   due.extend([id, opened])
   match @remove_name(name, id) {
     some(log) => @pass_on(Replaced { name, id: opened, log }, edit feeds)
-    none => @names.add(name, opened)
+    none => @add_name(name, opened)
   }
 }
 
@@ -425,6 +441,7 @@ fn Ledger.remember(edit self, id: FileId, take log: Contribution) {
     @total(scope, measure) == (old self).total(scope, measure) + (old log).total(scope, measure)
   }
 
+  @note_change(id)
   @logs[id] = log
 }
 

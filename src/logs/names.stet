@@ -4,6 +4,8 @@ import ./listing { FileId, is_among }
 
 part proofs/names
 
+const no_names: Set<Text> = Set()
+
 internal type Names {
   files: SortedMap<Text, FileId> = SortedMap.new(),
   by_file: Map<FileId, Set<Text>> = Map(),
@@ -25,6 +27,12 @@ internal fn Names.new() -> Names {
 internal fn Names.file_of(self, name: Str) -> FileId? { @files.get(name) }
 
 internal fn Names.has_file(self, file: FileId) -> Bool { @by_file.has(file) }
+
+internal fn Names.names_of(self, file: FileId) -> read Set<Text> {
+  claim every name: Text { result.has(name) == (@file_of(name) == file) }
+
+  @by_file.get(file) else no_names
+}
 
 // The name to read a file through. It stays the same until it's removed.
 internal fn Names.name_of(self, file: FileId) -> Text? {

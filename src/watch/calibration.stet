@@ -9,6 +9,7 @@ import /src/fit/scopes { Scope }
 import /src/fit/tallies { Measure }
 import /src/logs/ledger { Ledger }
 import /src/logs/listing { Tree }
+import /src/logs/plan { Plan }
 import ./curve
 
 pub type Calibration {
@@ -22,11 +23,13 @@ pub type Calibration {
   claim every scope: Scope, measure: Measure {
     total_in(@fits, scope, measure) == @ledger.total(scope, measure)
   }
+  // Each log is in just the curves that it belongs to.
+  claim @ledger.is_settled()
   // A save is skipped only if the fits are the same as at the last one.
   claim if @is_published { identical(@last_saved, @fits) }
 
-pub fn Calibration.new(take tree: Tree, output: Path) -> Calibration {
-  Calibration { ledger: Ledger.new(tree), output }
+pub fn Calibration.new(take tree: Tree, output: Path, take plan: Plan = Plan {}) -> Calibration {
+  Calibration { ledger: Ledger.new(tree, plan), output }
 }
 
 pub fn Calibration.unreadable_paths(self) -> List<Text> { @ledger.unreadable_paths() }
@@ -41,6 +44,7 @@ pub fn Calibration.has_tree_moved(self) -> Bool { @ledger.tree.has_moved() }
 pub fn Calibration.refresh(edit self, paths: [Text]) {
   var feeds = Feeds.new(replace(edit @fits, Map()))
   @ledger.reconcile(paths, edit feeds)
+  @ledger.place_logs(edit feeds)
   if feeds.has_changes() { @is_published = false }
   @fits = feeds.finish()
 }
@@ -63,7 +67,9 @@ pub fn Calibration.scan(edit self, reason: LogLine) {
 // Replaces the curve's file in one step, unless it's up to date.
 pub fn Calibration.publish(edit self) {
   claim never uses files except [files.read, io.save]
-  claim before io.save(path, text, _) { path == old @output and text == curve.render(old @fits) }
+  claim before io.save(path, text, _) {
+    path == old @output and text == curve.render(old @ledger.plan, old @fits)
+  }
 
   // A link may change at any time, so each save has its own check that it can't replace a log.
   claim before io.save(path, _, _) { last Tree.contains(old @ledger.tree, path) returned false }
@@ -73,7 +79,7 @@ pub fn Calibration.publish(edit self) {
 
   if @is_published { return }
   if @ledger.tree.contains(@output) { fail error.other("CURVE has to be outside LOGS") }
-  io.save(@output, curve.render(@fits))
+  io.save(@output, curve.render(@ledger.plan, @fits))
   @is_published = true
   @last_saved = proof_only(@fits)
 }

@@ -1,19 +1,39 @@
 // The file that dashboards read.
+import system
 import /src/fit/blocks { Block }
 import /src/fit/feeds { Fits }
 import /src/fit/points { Exact, value_of }
-import /src/fit/scopes { everything }
+import /src/fit/scopes { Scope }
 import /src/fit/tallies { Tally }
+import /src/logs/plan { Plan }
 
+const needs_quotes = ascii_set(",\"\r\n")
 const billion = 1_000_000_000
 
-internal fn render(fits: Fits) -> Text {
-  var text = "min_score,max_score,rate,weight,points\n"
-  if fits.get(everything) is some(fit) {
-    for block in fit.blocks() { text.add(row(block)) }
+// It returns bytes, since a region's name needn't be UTF-8.
+internal fn render(plan: Plan, fits: Fits) -> List<u8> {
+  var file = List<u8>()
+  if not plan.has_one_curve() { file.extend("region,days,last_day,") }
+  file.extend("min_score,max_score,rate,weight,points\n")
+  for scope in fits.keys().sorted_by(scope => position(scope)) {
+    start: List<u8> = if plan.has_one_curve() { [] } else { label(scope) }
+    for block in fits[scope].blocks() {
+      file.extend(start)
+      file.extend(row(block))
+    }
   }
 
-  text
+  file
+}
+
+// No region's name is empty, so the whole tree comes first.
+fn position(scope: Scope) -> List<u8> { system.raw_name_bytes(scope.region else "") }
+
+// The fields that begin each row of a curve.
+fn label(scope: Scope) -> List<u8> { system.raw_name_bytes("{quoted(scope.region else "")},,,") }
+
+fn quoted(field: Str) -> Text {
+  if field.find_in(needs_quotes) is none { field } else { "\"{field.replace("\"", "\"\"")}\"" }
 }
 
 fn row(block: Block) -> Text {

@@ -6,6 +6,7 @@ import system { Disks, FakeDisk, FakeLog }
 import unix { FakeWatch }
 import /src/fit/model { Sample }
 import /src/logs/listing { Tree }
+import /src/logs/plan { Plan }
 
 fn first_disk() -> FakeDisk {
   var disk = FakeDisk.new()
@@ -22,13 +23,17 @@ with Fs, Disk, Disks, FileInfo, FileControl = first_disk(),
 const merged = "1,3,0.150000000,4,3"
 const split = "1,1,0.200000000,1,1 2,2,0.400000000,1,1"
 
-fn new_calibration(output: Path) -> Calibration {
-  Calibration.new(Tree { top: "logs", suffixes: [".csv"] }, output)
+fn new_calibration(output: Path, plan: Plan) -> Calibration {
+  Calibration.new(Tree { top: "logs", suffixes: [".csv"] }, output, plan)
 }
 
 fn while_watching(scene: concurrent fn() fails io.Error | error.Error) {
+  while_keeping(Plan {}, scene)
+}
+
+fn while_keeping(plan: Plan, scene: concurrent fn() fails io.Error | error.Error) {
   tasks.cancel_when(
-    () => run("logs", new_calibration("curve"), 10m),
+    () => run("logs", new_calibration("curve", plan), 10m),
     () => {
       _ = tasks.sleep(1s)
       scene() catch e { panic("the scene failed: {e}") }
@@ -43,8 +48,8 @@ fn curve_after(time: Duration) -> Text {
   rows("curve")
 }
 
-fn curve_from_scratch() -> Text {
-  var calibration = new_calibration("expected")
+fn curve_from_scratch(plan: Plan = Plan {}) -> Text {
+  var calibration = new_calibration("expected", plan)
   calibration.scan("test")
   calibration.publish()
   rows("expected")
@@ -173,6 +178,25 @@ test "a log with two names counts once, changes through either and goes with the
     expect curve_after(100ms) == "{first} 0.2,0.9,1.000000000,3,2"
     io.remove("logs/latest.csv")
     expect curve_after(100ms) == ""
+  })
+}
+
+test "a region's curve follows its logs and their names" {
+  eu = "eu,,,1,1,0.200000000,1,1 eu,,,2,2,0.400000000,1,1"
+  while_keeping(Plan { by_region: true }, () => {
+    expect rows("curve") == ",,,{merged} {eu} us,,,3,3,0.000000000,2,1"
+    file_details.make_hard_link("logs/us/b.csv", "logs/eu/b.csv")
+    file_details.make_hard_link("logs/us/b.csv", "logs/eu/c.csv")
+    expect curve_after(100ms) == ",,,{merged} eu,,,{merged} us,,,3,3,0.000000000,2,1"
+    io.rename("logs/us", "logs/br")
+    expect curve_after(100ms) == ",,,{merged} br,,,3,3,0.000000000,2,1 eu,,,{merged}"
+    io.append_lines("logs/eu/c.csv", "3,0,4\n")
+    heavier = "1,3,0.075000000,8,4"
+    expect curve_after(100ms) == ",,,{heavier} br,,,3,3,0.000000000,6,2 eu,,,{heavier}"
+    io.remove("logs/eu/b.csv")
+    io.rename("logs/eu/c.csv", "logs/c.csv")
+    io.remove_tree("logs/br")
+    expect curve_after(100ms) == ",,,{heavier} {eu}"
   })
 }
 
