@@ -1,6 +1,9 @@
 // Which logs a curve is of.
 pub module
 
+// The length of a window.
+pub type Days = Int where 1 <= it <= 3660
+
 // `region` is none for the whole tree.
 pub data Scope { region: Text? = none }
 
