@@ -1,9 +1,11 @@
-// calibrate LOGS CURVE [--by-region] [--suffix SUFFIX]... [--rescan-every DURATION] [--once]
+// calibrate LOGS CURVE [--by-region] [--days N]... [--suffix SUFFIX]...
+//                      [--rescan-every DURATION] [--once]
 //
 // Keeps an isotonic fit of the prediction logs below LOGS in the file CURVE.
 import cli
 import io
 import logging
+import ./fit/scopes { Days }
 import ./logs/listing { Tree }
 import ./logs/plan { Plan }
 import ./watch/calibration { Calibration }
@@ -17,6 +19,7 @@ data Options {
   logs: cli.File,                // the folder of logs
   curve: cli.File,               // the CSV file to write, outside that folder
   by_region: Bool,               // add curves for each folder directly under LOGS
+  days: List<Days>,              // add curves of the last N days, by the dates in the logs' paths
   suffixes: List<Text>,          // how a log's name ends, in place of .csv and .log
   rescan_every: Interval = 10m,  // how often to look for changes that had no event
   once: Bool,                    // write the curve and exit
@@ -25,6 +28,7 @@ data Options {
 Options is cli.Cli {
   logs as "LOGS"
   curve as "CURVE"
+  days as "--days N"
   suffixes as "--suffix SUFFIX"
   rescan_every as "--rescan-every DURATION"
 }
@@ -58,7 +62,8 @@ fn run(options: Options) -> u8 {
     return cli.report(cli.invalid("calibrate", "CURVE has to be outside LOGS"))
   }
 
-  calibration = Calibration.new(tree, output, Plan { by_region: options.by_region })
+  plan = Plan { by_region: options.by_region, windows: Set.of(options.days) }
+  calibration = Calibration.new(tree, output, plan)
   if options.once { return run_once(calibration) }
 
   // A signal needs no handler, since the curve is replaced in one step and nothing else is saved.

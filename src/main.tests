@@ -137,6 +137,99 @@ test "regions are written and ordered as their bytes, and quoted only if need be
   })
 }
 
+test "--days adds windows of calendar days from the shortest up, and a repeat counts once"
+    with scenarios {
+  logged = expect_rows(
+    [
+      ("2028-02-20.csv", "0.1,1,1\n"),
+      ("2028-02-21.csv", "0.2,1,1\n"),
+      ("2028-02-27.csv", "0.3,0,3\n"),
+      ("2028-02-28.csv", "0.4,1,1\n"),
+      ("2028-03-01.csv", "0.5,0,1\n"),
+    ],
+    [
+      ",,,0.1,0.3,0.400000000,5,3",
+      ",,,0.4,0.5,0.500000000,2,2",
+      ",3,2028-03-01,0.4,0.5,0.500000000,2,2",
+      ",10,2028-03-01,0.2,0.3,0.250000000,4,2",
+      ",10,2028-03-01,0.4,0.5,0.500000000,2,2",
+    ],
+    "--days 10 --days 3 --days 10",
+  )
+  expect logged.contains(" undated=0\n")
+}
+
+test "every region's window ends with the last day that has a point anywhere" with scenarios {
+  logged = expect_rows(
+    [
+      ("eu/2026-12-30.csv", "0.2,1,1\n"),
+      ("eu/2026-12-31.csv", "0.3,0,3\n"),
+      ("jp/2027-01-01.csv", "outcome,score,weight\n1,0.6,2\n"),
+      ("jp/2027-01-02.csv", "score,outcome,weight\noops\n0.7,0,1"),
+      ("us/2026-12-30.csv", "0.6,0,2\n"),
+    ],
+    [
+      ",,,0.2,0.3,0.250000000,4,2",
+      ",,,0.6,0.6,0.500000000,4,2",
+      ",2,2027-01-01,0.3,0.3,0.000000000,3,1",
+      ",2,2027-01-01,0.6,0.6,1.000000000,2,1",
+      "eu,,,0.2,0.3,0.250000000,4,2",
+      "eu,2,2027-01-01,0.3,0.3,0.000000000,3,1",
+      "jp,,,0.6,0.6,1.000000000,2,1",
+      "jp,2,2027-01-01,0.6,0.6,1.000000000,2,1",
+      "us,,,0.6,0.6,0.000000000,2,1",
+    ],
+    "--by-region --days 2",
+  )
+  expect logged.contains(" undated=0\n")
+}
+
+test "a log is in a window by the last real date in its path" with scenarios {
+  logged = expect_rows(
+    [
+      ("2027-01-07/a.csv", "0.5,1,1\n"),
+      ("2027-01-09/eu_2027-01-07T09.log", "0.5,1,2\n"),
+      ("2027-01-07/2027-02-29.csv", "0.5,1,4\n"),
+      ("2027-01-07/2027-01-06.csv", "0.5,1,8\n"),
+      ("2027-01-081.csv", "0.5,1,16\n"),
+      ("12027-01-08.csv", "0.5,1,32\n"),
+      ("20270108.csv", "0.5,1,64\n"),
+    ],
+    [
+      ",,,0.5,0.5,1.000000000,127,7",
+      ",1,2027-01-07,0.5,0.5,1.000000000,7,3",
+    ],
+    "--days 1",
+  )
+  expect logged.contains(" undated=3\n")
+}
+
+test "a window has no rows if no dated log has a point" with scenarios {
+  logged = expect_rows(
+    [("eu/a.csv", "0.1,0,1\n"), ("eu/2027-01-07.csv", "")],
+    [",,,0.1,0.1,0.000000000,1,1"],
+    "--days 3660",
+  )
+  expect logged.contains(" undated=1\n")
+}
+
+test "--days has to be a whole number from 1 to 3660" with scenarios {
+  days = each("0", "3661", "-1", "1.5", "week", "99999999999999999999", "")
+  with_logs(() => {
+    run = run_command("--once logs curve --days 7 --days {days}")
+    expect run.exit_code == 2 and run.stderr.contains("--days") and read_file("curve") is none
+  })
+}
+
+test "either option changes the header, even with no points" with scenarios {
+  with_logs(() => {
+    option = each("--by-region", "--days 1")
+    run = run_command("--once logs curve --suffix .none {option}")
+    expect read_file("curve") == "region,days,last_day,{header}"
+    expect run.stderr.contains("undated") == (option == "--days 1")
+  })
+}
+
 test "--once names each log whose last line has no newline, and succeeds" with scenarios {
   logged = expect_rows(
     [

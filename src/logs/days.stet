@@ -24,3 +24,10 @@ fn is_digit_at(bytes: [u8], at: Int) -> Bool { bytes.get(at) is some(byte) and b
 internal fn is_in_window(day: Date?, days: Days, last_day: Date?) -> Bool {
   day is some(date) and last_day is some(last) and 0 <= last.day_number() - date.day_number() < days
 }
+
+// Any day is later than none.
+internal fn is_later(day: Date?, other: Date?) -> Bool {
+  date = day else return false
+  other_date = other else return true
+  date.day_number() > other_date.day_number()
+}

@@ -4,11 +4,13 @@ pub module
 import io
 import logging
 import system { FsError }
+import time { Date }
 import xxh
 import /src/fit/feeds { Feeds }
 import /src/fit/scopes { Scope, everything }
 import /src/fit/tallies { Measure }
 import ./contents { Contents }
+import ./days { day_of, is_later }
 import ./listing { FileId, Found, Tree, is_among }
 import ./contribution { Contribution }
 import ./names { Names }
@@ -34,11 +36,13 @@ pub type Ledger {
   links: Set<Text> = Set(),
   // The files whose names or points may have changed since `place_logs`.
   unplaced: Set<FileId> = Set(),
+  newest: Newest? = none,
 }
   // A log's points go with its last name.
   claim every id, _ in @logs { @names.has_file(id) }
-  claim @plan.has_one_curve()
-    or every id, log in @logs { @unplaced.has(id) or is_placed(log, id, @names, @plan) }
+  claim @plan.has_one_curve() or every id, log in @logs {
+    @unplaced.has(id) or is_placed(log, @names.names_of(id), @plan, @newest?.day)
+  }
 
 pub data Summary {
   logs: Int = 0,

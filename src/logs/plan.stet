@@ -1,35 +1,59 @@
 // Which curves are kept, and which of them a log's names put it in.
 pub module
 
-import /src/fit/scopes { Scope, everything }
+import time { Date }
+import /src/fit/scopes { Days, Scope, everything }
+import ./days { day_of, is_in_window }
 
-pub data Plan { by_region: Bool = false }
+pub data Plan { by_region: Bool = false, windows: Set<Days> = Set() }
 
-pub fn Plan.has_one_curve(self) -> Bool { not @by_region }
+pub fn Plan.has_windows(self) -> Bool { not @windows.is_empty() }
 
-pub spec fn Plan.keeps(self, scope: Scope) -> Bool { scope.region is none or @by_region }
+pub fn Plan.has_one_curve(self) -> Bool { not @by_region and not @has_windows() }
 
-pub spec fn fits(name: Str, scope: Scope) -> Bool {
-  scope.region is none or region_of(name) == scope.region
+pub spec fn Plan.keeps(self, scope: Scope) -> Bool {
+  (scope.region is none or @by_region)
+    and if scope.days is some(days) { @windows.has(days) } else { true }
 }
 
-// Whether a file that has `names` counts for the curve of `scope`.
-pub spec fn Plan.includes(self, names: Set<Text>, scope: Scope) -> Bool {
-  @keeps(scope) and any name in names { fits(name, scope) }
+pub spec fn fits(name: Str, scope: Scope, last_day: Date?) -> Bool {
+  (scope.region is none or region_of(name) == scope.region)
+    and if scope.days is some(days) { is_in_window(day_of(name), days, last_day) } else { true }
+}
+
+// Whether a file that has `names` counts for the curve of `scope`. The same name has to fit both
+// the region and the window.
+pub spec fn Plan.includes(self, names: Set<Text>, scope: Scope, last_day: Date?) -> Bool {
+  @keeps(scope) and any name in names { fits(name, scope, last_day) }
 }
 
 // Returns the scopes, besides `everything`, of a file that has `names`.
-internal fn Plan.scopes_for(self, names: Set<Text>) -> Set<Scope> {
+internal fn Plan.scopes_for(self, names: Set<Text>, last_day: Date?) -> Set<Scope> {
   claim every scope: Scope {
-    result.has(scope) == (scope != everything and @includes(names, scope))
+    result.has(scope) == (scope != everything and @includes(names, scope, last_day))
   }
 
   var found = Set<Scope>()
-  for name in names {
-    if @by_region and region_of(name) is some(region) { found.add(Scope { region }) }
-  }
+  for name in names { @add_scopes(name, last_day, edit found) }
 
   found
+}
+
+fn Plan.add_scopes(self, name: Str, last_day: Date?, edit found: Set<Scope>) {
+  claim every scope: Scope {
+    found.has(scope)
+      == ((old found).has(scope)
+        or scope != everything and @keeps(scope) and fits(name, scope, last_day))
+  }
+
+  region = if @by_region { region_of(name) } else { none }
+  if region is not none { found.add(Scope { region }) }
+  day = day_of(name)
+  for days in @windows {
+    if not is_in_window(day, days, last_day) { continue }
+    found.add(Scope { days })
+    if region is not none { found.add(Scope { region, days }) }
+  }
 }
 
 // A name directly under the top has none.

@@ -4,6 +4,7 @@ pub module
 import error
 import io
 import logging
+import time { Date }
 import /src/fit/feeds { Feeds, Fits, total_in }
 import /src/fit/scopes { Scope }
 import /src/fit/tallies { Measure }
@@ -17,7 +18,7 @@ pub type Calibration {
   fits: Fits = Map(),
   output: Path,
   is_published: Bool = false,
-  last_saved: ProofOnly<Fits> = proof_only(Map()),
+  last_saved: ProofOnly<(Fits, Date?)> = proof_only((Map(), none)),
 }
   // Each fit holds just the points that the ledger remembers for it.
   claim every scope: Scope, measure: Measure {
@@ -25,8 +26,8 @@ pub type Calibration {
   }
   // Each log is in just the curves that it belongs to.
   claim @ledger.is_settled()
-  // A save is skipped only if the fits are the same as at the last one.
-  claim if @is_published { identical(@last_saved, @fits) }
+  // A save is skipped only if the fits and the last day are the same as at the last one.
+  claim if @is_published { identical(@last_saved, (@fits, @ledger.last_day())) }
 
 pub fn Calibration.new(take tree: Tree, output: Path, take plan: Plan = Plan {}) -> Calibration {
   Calibration { ledger: Ledger.new(tree, plan), output }
@@ -42,10 +43,11 @@ pub fn Calibration.has_tree_moved(self) -> Bool { @ledger.tree.has_moved() }
 
 // Brings the fits up to date with everything at or below `paths`.
 pub fn Calibration.refresh(edit self, paths: [Text]) {
+  last_day = @ledger.last_day()
   var feeds = Feeds.new(replace(edit @fits, Map()))
   @ledger.reconcile(paths, edit feeds)
   @ledger.place_logs(edit feeds)
-  if feeds.has_changes() { @is_published = false }
+  if feeds.has_changes() or @ledger.last_day() != last_day { @is_published = false }
   @fits = feeds.finish()
 }
 
@@ -54,21 +56,25 @@ pub fn Calibration.scan(edit self, reason: LogLine) {
   @refresh([""])
   @is_published = false
   summary = @ledger.summary()
-  logging.info("scanned", [
+  var fields: List<(LogLine, LogLine)> = [
     ("reason", reason),
     ("logs", "{summary.logs}"),
     ("points", "{summary.points}"),
     ("malformed_lines", "{summary.malformed_lines}"),
     ("unfinished_lines", "{summary.unfinished_lines}"),
     ("unreadable", "{summary.unreadable}"),
-  ])
+  ]
+
+  if @ledger.plan.has_windows() { fields.push(("undated", "{@ledger.undated_count()}")) }
+  logging.info("scanned", fields)
 }
 
 // Replaces the curve's file in one step, unless it's up to date.
 pub fn Calibration.publish(edit self) {
   claim never uses files except [files.read, io.save]
   claim before io.save(path, text, _) {
-    path == old @output and text == curve.render(old @ledger.plan, old @fits)
+    path == old @output
+      and text == curve.render(old @ledger.plan, old @fits, (old @ledger).last_day())
   }
 
   // A link may change at any time, so each save has its own check that it can't replace a log.
@@ -79,7 +85,7 @@ pub fn Calibration.publish(edit self) {
 
   if @is_published { return }
   if @ledger.tree.contains(@output) { fail error.other("CURVE has to be outside LOGS") }
-  io.save(@output, curve.render(@ledger.plan, @fits))
+  io.save(@output, curve.render(@ledger.plan, @fits, @ledger.last_day()))
   @is_published = true
-  @last_saved = proof_only(@fits)
+  @last_saved = proof_only((@fits, @ledger.last_day()))
 }

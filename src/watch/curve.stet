@@ -1,5 +1,6 @@
 // The file that dashboards read.
 import system
+import time { Date }
 import /src/fit/blocks { Block }
 import /src/fit/feeds { Fits }
 import /src/fit/points { Exact, value_of }
@@ -11,12 +12,12 @@ const needs_quotes = ascii_set(",\"\r\n")
 const billion = 1_000_000_000
 
 // It returns bytes, since a region's name needn't be UTF-8.
-internal fn render(plan: Plan, fits: Fits) -> List<u8> {
+internal fn render(plan: Plan, fits: Fits, last_day: Date?) -> List<u8> {
   var file = List<u8>()
   if not plan.has_one_curve() { file.extend("region,days,last_day,") }
   file.extend("min_score,max_score,rate,weight,points\n")
   for scope in fits.keys().sorted_by(scope => position(scope)) {
-    start: List<u8> = if plan.has_one_curve() { [] } else { label(scope) }
+    start: List<u8> = if plan.has_one_curve() { [] } else { label(scope, last_day) }
     for block in fits[scope].blocks() {
       file.extend(start)
       file.extend(row(block))
@@ -26,11 +27,20 @@ internal fn render(plan: Plan, fits: Fits) -> List<u8> {
   file
 }
 
-// No region's name is empty, so the whole tree comes first.
-fn position(scope: Scope) -> List<u8> { system.raw_name_bytes(scope.region else "") }
+// No region's name is empty and no window has 0 days, so the whole tree and all history come first.
+fn position(scope: Scope) -> (List<u8>, Int) {
+  (system.raw_name_bytes(scope.region else ""), scope.days else 0)
+}
 
 // The fields that begin each row of a curve.
-fn label(scope: Scope) -> List<u8> { system.raw_name_bytes("{quoted(scope.region else "")},,,") }
+fn label(scope: Scope, last_day: Date?) -> List<u8> {
+  window = match scope.days {
+    some(days) => "{days},{last_day else panic("a window with points has a last day")}"
+    none => ","
+  }
+
+  system.raw_name_bytes("{quoted(scope.region else "")},{window},")
+}
 
 fn quoted(field: Str) -> Text {
   if field.find_in(needs_quotes) is none { field } else { "\"{field.replace("\"", "\"\"")}\"" }

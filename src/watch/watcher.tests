@@ -200,6 +200,88 @@ test "a region's curve follows its logs and their names" {
   })
 }
 
+fn start_with_only(name: Str, text: Str) {
+  io.remove_tree("logs")
+  top = io.Folder.open_or_create("logs")
+  if name.cut_last('/') is (folder, some(_)) { top.make_folders(folder) }
+  top.save(name, text)
+}
+
+fn window_after(time: Duration) -> Text {
+  curve_after(time).split(' ').filter(row => not row.starts_with(",,,")).join(" ")
+}
+
+test "a window moves on at a day's first point, and back when that day has none" {
+  start_with_only("2027-01-05.csv", "0.2,1,1\n")
+  io.save("logs/2027-01-06.csv", "0.3,0,3\n")
+  first = ",2,2027-01-06,0.2,0.3,0.250000000,4,2"
+  while_keeping(Plan { windows: Set.of([2]) }, () => {
+    expect window_after(0s) == first
+    io.save("logs/2027-01-07.csv", "score,outcome,weight\n")
+    expect window_after(100ms) == first
+    io.append_lines("logs/2027-01-07.csv", "0.9,1,2\n")
+    expect window_after(100ms)
+      == ",2,2027-01-07,0.3,0.3,0.000000000,3,1 ,2,2027-01-07,0.9,0.9,1.000000000,2,1"
+    io.open_to_write("logs/2027-01-07.csv").resize(0)
+    expect window_after(100ms) == first
+  })
+}
+
+fn rows_of_one_point(starts: [Str]) -> Text {
+  starts.map(start => "{start}0.5,0.5,1.000000000,2,1").join(" ")
+}
+
+test "a file with several names is in a curve once, if one name fits its region and window" {
+  start_with_only("eu/2027-01-07.csv", "0.5,1,2\n")
+  while_keeping(Plan { by_region: true, windows: Set.of([1]) }, () => {
+    io.make_folders("logs/us")
+    file_details.make_hard_link("logs/eu/2027-01-07.csv", "logs/eu/latest.csv")
+    file_details.make_hard_link("logs/eu/2027-01-07.csv", "logs/us/2027-01-01.csv")
+    expect curve_after(100ms)
+      == rows_of_one_point([",,,", ",1,2027-01-07,", "eu,,,", "eu,1,2027-01-07,", "us,,,"])
+    io.remove("logs/eu/2027-01-07.csv")
+    expect curve_after(100ms)
+      == rows_of_one_point([",,,", ",1,2027-01-01,", "eu,,,", "us,,,", "us,1,2027-01-01,"])
+    io.rename("logs/us", "logs/br")
+    expect curve_after(100ms)
+      == rows_of_one_point([",,,", ",1,2027-01-01,", "br,,,", "br,1,2027-01-01,", "eu,,,"])
+  })
+}
+
+test "a new last day is saved even if no point has moved" {
+  start_with_only("2027-01-06.csv", "0.5,1,2\n")
+  while_keeping(Plan { windows: Set.of([1]) }, () => {
+    file_details.make_hard_link("logs/2027-01-06.csv", "logs/9999-12-31.csv")
+    expect curve_after(100ms) == rows_of_one_point([",,,", ",1,9999-12-31,"])
+  })
+}
+
+test "a log that stays unreadable no longer gives the last day" {
+  start_with_only("2027-01-06.csv", "0.5,1,2\n")
+  io.save("logs/2027-01-07.csv", "0.1,0,1\n")
+  while_keeping(Plan { windows: Set.of([1]) }, () => {
+    file_details.chmod("logs/2027-01-07.csv", 0)
+    expect window_after(1s) == ",1,2027-01-07,0.1,0.1,0.000000000,1,1"
+    expect curve_after(5s) == rows_of_one_point([",,,", ",1,2027-01-06,"])
+  })
+}
+
+test "a move of the windows reads no other log, and lists no folder" {
+  start_with_only("eu/2027-01-06.csv", "0.5,1,2\n")
+  io.save("logs/eu/2027-01-07.csv", "")
+  while_keeping(Plan { by_region: true, windows: Set.of([1, 2]) }, () => {
+    (first, bytes_before) = (rows("curve"), bytes_read())
+    listings_before = FileInfo.read_folder.calls.size
+    log = io.open_to_write("logs/eu/2027-01-07.csv")
+    log.add("4,1,1\n")
+    expect curve_after(100ms).contains("eu,1,2027-01-07,4,4,")
+    log.resize(0)
+    expect curve_after(100ms) == first
+    expect bytes_read() - bytes_before == "4,1,1\n".size
+    expect FileInfo.read_folder.calls.size == listings_before
+  })
+}
+
 test "lost events lead to a rescan" {
   while_watching(() => {
     Fs.files["logs/us/b.csv"] = []  // This has no event.
