@@ -519,7 +519,14 @@ test "after any fault, the curve is right by the next scheduled rescan" {
 }
 
 type Folder = eu | us
-type Name = a | b
+
+table Name | text: Text {
+  a        | "a"
+  b        | "b"
+  monday   | "2027-01-04"
+  tuesday  | "2027-01-05"
+}
+
 data LogFile { folder: Folder, name: Name }
 
 type Action =
@@ -534,7 +541,7 @@ type Action =
   | rewrite_unseen(LogFile, List<Sample>)
   | pause(milliseconds: u8)
 
-fn LogFile.path(self) -> Path { "logs/{@folder.name}/{@name.name}.csv" }
+fn LogFile.path(self) -> Path { "logs/{@folder.name}/{@name.text}.csv" }
 
 fn LogFile.create(self) -> io.File {
   io.make_folders("logs/{@folder.name}")
@@ -559,7 +566,7 @@ fn act(action: Action) {
     :remove_folder(folder) => io.remove_tree("logs/{folder.name}")
     :rename_folder(folder, to) => io.rename("logs/{folder.name}", "logs/{to.name}")
     :rewrite_unseen(log, samples) => {
-      Fs.files["logs/{log.folder.name}/{log.name.name}.csv"] = as_lines(samples).bytes
+      Fs.files["logs/{log.folder.name}/{log.name.text}.csv"] = as_lines(samples).bytes
 
       // The system reports that events were lost, and then has nothing more to say of this one.
       Watch.emit(-1, :events_lost, false, 0, [])
@@ -585,6 +592,18 @@ test "after two writers have done anything at once, the curve is the one from sc
   while_watching(() => {
     _ = tasks.all(() => act_all(first), () => act_all(second))
     expected = curve_from_scratch()
+    expect curve_after(1s) == expected
+  })
+}
+
+test "after two writers have done anything at once, so is each region's and window's" (
+  first: List<Action>,
+  second: List<Action>,
+) {
+  plan = Plan { by_region: true, windows: Set.of([1, 2]) }
+  while_keeping(plan, () => {
+    _ = tasks.all(() => act_all(first), () => act_all(second))
+    expected = curve_from_scratch(plan)
     expect curve_after(1s) == expected
   })
 }
