@@ -4,15 +4,22 @@ import /src/fit/scopes { Scope, everything }
 import /src/fit/tallies { Measure, point_total }
 import ./contents { Contents, Malformed }
 
+const no_scopes: Set<Scope> = Set()
+
 internal type Contribution {
   internal readonly contents: Contents = Contents.new(),
-  // These are besides `everything`, so a program that keeps one curve allocates nothing for them.
-  internal readonly scopes: Set<Scope> = Set(),
+  // It's boxed so that a program that keeps one curve pays just a pointer for each log.
+  placed_in: Box<Set<Scope>>? = none,
 }
-  claim not @scopes.has(everything)
+  claim not @scopes().has(everything)
+
+// Returns the scopes that it's in besides `everything`.
+fn Contribution.scopes(self) -> read Set<Scope> {
+  if @placed_in is some(scopes) { scopes.value } else { no_scopes }
+}
 
 internal spec fn Contribution.is_in(self, scope: Scope) -> Bool {
-  scope == everything or @scopes.has(scope)
+  scope == everything or @scopes().has(scope)
 }
 
 // What the log contributes to the fit of `scope`.
@@ -21,7 +28,7 @@ internal spec fn Contribution.total(self, scope: Scope, measure: Measure) -> Int
 }
 
 internal fn Contribution.new() -> Contribution {
-  claim result.contents.bytes.size == 0 and result.scopes.is_empty()
+  claim result.contents.bytes.size == 0 and result.scopes().is_empty()
 
   Contribution {}
 }
@@ -33,7 +40,7 @@ internal fn Contribution.add(
   edit feeds: Feeds,
   on_malformed: fn(Malformed),
 ) {
-  claim @contents.bytes == old @contents.bytes + bytes and identical(@scopes, old @scopes)
+  claim @contents.bytes == old @contents.bytes + bytes and identical(@scopes(), old @scopes())
   claim every scope: Scope, measure: Measure {
     feeds.total(scope, measure) - (old feeds).total(scope, measure)
       == @total(scope, measure) - (old self).total(scope, measure)
@@ -42,7 +49,7 @@ internal fn Contribution.add(
   first_new = @contents.points.size
   @contents.add(bytes, on_malformed)
   feeds.add(everything, @contents.points[first_new..])
-  for scope in @scopes { feeds.add(scope, @contents.points[first_new..]) }
+  for scope in @scopes() { feeds.add(scope, @contents.points[first_new..]) }
 }
 
 internal fn Contribution.withdraw(self, edit feeds: Feeds) {
@@ -51,25 +58,25 @@ internal fn Contribution.withdraw(self, edit feeds: Feeds) {
   }
 
   feeds.withdraw(everything, @contents.points)
-  for scope in @scopes { feeds.withdraw(scope, @contents.points) }
+  for scope in @scopes() { feeds.withdraw(scope, @contents.points) }
 }
 
 // Only the fits that it leaves or joins are changed.
 internal fn Contribution.move_to(edit self, take scopes: Set<Scope>, edit feeds: Feeds) {
   proved require not scopes.has(everything)
-  claim identical(@scopes, old scopes) and identical(@contents, old @contents)
+  claim identical(@scopes(), old scopes) and identical(@contents, old @contents)
   claim every scope: Scope, measure: Measure {
     feeds.total(scope, measure) - (old feeds).total(scope, measure)
       == @total(scope, measure) - (old self).total(scope, measure)
   }
 
-  for scope in @scopes {
+  for scope in @scopes() {
     if not scopes.has(scope) { feeds.withdraw(scope, @contents.points) }
   }
 
   for scope in scopes {
-    if not @scopes.has(scope) { feeds.add(scope, @contents.points) }
+    if not @scopes().has(scope) { feeds.add(scope, @contents.points) }
   }
 
-  @scopes = scopes
+  @placed_in = Box.of(scopes)
 }
