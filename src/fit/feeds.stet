@@ -86,9 +86,22 @@ pub fn Feeds.finish(take self) -> Fits {
 
   claim (old self).has_changes() or identical(result, (old self).first_fits)
 
-  var fits = take @unchanged
-  for scope, feed in take @open {
-    fit = feed.finish()
+  var fits = take @unchanged, open = take @open
+  while not open.is_empty() {
+    invariant every other, _ in open { not fits.has(other) }
+    invariant every other: Scope, measure: Measure {
+      (old self).total(other, measure)
+        == if open.get(other) is some(feed) {
+          feed.total(measure)
+        } else {
+          total_in(fits, other, measure)
+        }
+    }
+
+    invariant (old self).has_changes() or open.is_empty() and identical(fits, (old self).first_fits)
+
+    scope = copy open.key_at(0)
+    fit = (open.swap_remove(scope) else never).finish()
     if not fit.blocks().is_empty() { fits[scope] = fit }
   }
 

@@ -49,7 +49,19 @@ internal fn Contribution.add(
   first_new = @contents.points.size
   @contents.add(bytes, on_malformed)
   feeds.add(everything, @contents.points[first_new..])
-  for scope in @scopes() { feeds.add(scope, @contents.points[first_new..]) }
+  current = @scopes()
+  for scope in current {
+    invariant every other: Scope, measure: Measure {
+      feeds.total(other, measure) - (old feeds).total(other, measure)
+        == if _rest.has(other) {
+          0
+        } else {
+          @total(other, measure) - (old self).total(other, measure)
+        }
+    }
+
+    feeds.add(scope, @contents.points[first_new..])
+  }
 }
 
 internal fn Contribution.withdraw(self, edit feeds: Feeds) {
@@ -58,7 +70,15 @@ internal fn Contribution.withdraw(self, edit feeds: Feeds) {
   }
 
   feeds.withdraw(everything, @contents.points)
-  for scope in @scopes() { feeds.withdraw(scope, @contents.points) }
+  current = @scopes()
+  for scope in current {
+    invariant every other: Scope, measure: Measure {
+      (old feeds).total(other, measure) - feeds.total(other, measure)
+        == if _rest.has(other) { 0 } else { @total(other, measure) }
+    }
+
+    feeds.withdraw(scope, @contents.points)
+  }
 }
 
 // Only the fits that it leaves or joins are changed.
@@ -70,12 +90,32 @@ internal fn Contribution.move_to(edit self, take scopes: Set<Scope>, edit feeds:
       == @total(scope, measure) - (old self).total(scope, measure)
   }
 
-  for scope in @scopes() {
+  current = @scopes()
+  for scope in current {
+    invariant every other: Scope, measure: Measure {
+      (old feeds).total(other, measure) - feeds.total(other, measure)
+        == if current.has(other) and not scopes.has(other) and not _rest.has(other) {
+          point_total(@contents.points, measure)
+        } else {
+          0
+        }
+    }
+
     if not scopes.has(scope) { feeds.withdraw(scope, @contents.points) }
   }
 
+  spec halfway = feeds
   for scope in scopes {
-    if not @scopes().has(scope) { feeds.add(scope, @contents.points) }
+    invariant every other: Scope, measure: Measure {
+      feeds.total(other, measure) - halfway.total(other, measure)
+        == if scopes.has(other) and not current.has(other) and not _rest.has(other) {
+          point_total(@contents.points, measure)
+        } else {
+          0
+        }
+    }
+
+    if not current.has(scope) { feeds.add(scope, @contents.points) }
   }
 
   @placed_in = Box.of(scopes)

@@ -52,6 +52,10 @@ internal fn Names.add(edit self, name: Str, file: FileId) {
     @has_file(other) == (other == file or (old self).has_file(other))
   }
 
+  claim every other: FileId {
+    other == file or identical(@names_of(other), (old self).names_of(other))
+  }
+
   _ = @files.put(name, file)
   @by_file.get_or_insert(file, Set()).add(name)
 }
@@ -63,6 +67,10 @@ internal fn Names.remove(edit self, name: Str) {
 
   claim every file: FileId {
     (old self).file_of(name) == file or @has_file(file) == (old self).has_file(file)
+  }
+
+  claim every file: FileId {
+    (old self).file_of(name) == file or identical(@names_of(file), (old self).names_of(file))
   }
 
   file = @files.remove(name) else return

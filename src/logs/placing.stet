@@ -22,16 +22,17 @@ spec fn Ledger.has_point_on(self, id: FileId, day: Date) -> Bool {
     and any name in @names.names_of(id) { day_of(name) == day }
 }
 
-// Whether each log is in just the curves that it belongs to, and the last day is the latest day of
-// any name whose log has a point.
+// Whether the last day is the latest day of any name whose log has a point.
+spec fn Ledger.has_true_last_day(self) -> Bool {
+  (every id, log in @logs { is_no_later(log, @names.names_of(id), @last_day()) })
+    and if @newest is some(newest) { @has_point_on(newest.id, newest.day) } else { true }
+}
+
+// Whether each log is in just the curves that it belongs to, by the right last day.
 pub spec fn Ledger.is_settled(self) -> Bool {
   (@plan.has_one_curve()
       or every id, log in @logs { is_placed(log, @names.names_of(id), @plan, @last_day()) })
-    and if @plan.has_windows() and @newest is some(newest) {
-      @has_point_on(newest.id, newest.day)
-    } else {
-      true
-    }
+    and (not @plan.has_windows() or @has_true_last_day())
 }
 
 // It's none if there are no windows.
@@ -55,18 +56,39 @@ pub fn Ledger.place_logs(edit self, edit feeds: Feeds) {
   claim never uses files
 
   if @plan.has_windows() { @update_last_day() }
-  for id in replace(edit @unplaced, Set()) {
-    scopes = @plan.scopes_for(@names.names_of(id), @last_day())
-    if edit @logs.get(id) is some(log) { log.move_to(scopes, edit feeds) }
+  while not @unplaced.is_empty() {
+    invariant is_in_step(old self, self, old feeds, feeds)
+    invariant not @plan.has_windows() or @has_true_last_day()
+
+    @place(@unplaced.key_at(@unplaced.size - 1), edit feeds)
   }
+}
+
+fn Ledger.place(edit self, id: FileId, edit feeds: Feeds) {
+  proved require not @plan.has_windows() or @has_true_last_day()
+  claim not @plan.has_windows() or @has_true_last_day()
+  claim is_in_step(old self, self, old feeds, feeds)
+
+  scopes = @plan.scopes_for(@names.names_of(id), @last_day())
+  if edit @logs.get(id) is some(log) { log.move_to(scopes, edit feeds) }
+  @unplaced.swap_remove(id)
 }
 
 // The logs that haven't changed are looked at only if the last day may have moved.
 fn Ledger.update_last_day(edit self) {
+  proved require @plan.has_windows()
+  claim identical(self, Ledger { ..old self, unplaced: @unplaced, newest: @newest })
+  claim @has_true_last_day()
+
   var candidates = @unplaced.keys()
   if @newest is some(known) { candidates.push(known.id) }
   var newest = @newest_among(candidates)
+  prove every id, log in @logs {
+    is_no_later(log, @names.names_of(id), if @unplaced.has(id) { newest?.day } else { @last_day() })
+  }
+
   if is_later(@last_day(), newest?.day) { newest = @newest_among(@logs.keys()) }
+  prove every id, log in @logs { is_no_later(log, @names.names_of(id), newest?.day) }
   if newest?.day != @last_day() { @unplaced.extend(@logs.keys()) }
   @newest = newest
 }
@@ -78,10 +100,21 @@ fn Ledger.newest_among(self, ids: [FileId]) -> Newest? {
   }
 
   var newest: Newest? = none
-  for id in ids {
+  for at, id in ids {
+    invariant if newest is some(best) { @has_point_on(best.id, best.day) }
+    invariant every done in ids[..at] {
+      if @logs.get(done) is some(log) { is_no_later(log, @names.names_of(done), newest?.day) }
+    }
+
     log = @logs.get(id) else continue
     if log.contents.points.is_empty() { continue }
-    for name in @names.names_of(id) {
+    spec before = newest?.day
+    names = @names.names_of(id)
+    for name in names {
+      invariant if newest is some(best) { @has_point_on(best.id, best.day) }
+      invariant not is_later(before, newest?.day)
+      invariant every seen in names { _rest.has(seen) or not is_later(day_of(seen), newest?.day) }
+
       if day_of(name) is some(day) and is_later(day, newest?.day) { newest = Newest { day, id } }
     }
   }

@@ -27,6 +27,19 @@ pub spec fn Plan.includes(self, names: Set<Text>, scope: Scope, last_day: Date?)
   @keeps(scope) and any name in names { fits(name, scope, last_day) }
 }
 
+// A window that lacked the newest logs, or had undated ones, would hide the drift that it's for.
+pub proof fn windows_are_recent(name: Str, days: Days, last_day: Date) {
+  claim if day_of(name) == last_day { fits(name, Scope { days }, last_day) }
+  claim if day_of(name) is none { not fits(name, Scope { days }, last_day) }
+}
+
+// A log in a window is also in the whole tree's longer windows, and in its own region's history.
+pub proof fn wider_curves_miss_nothing(name: Str, scope: Scope, longer: Days, last_day: Date?) {
+  require scope.days is some(days) and days <= longer and fits(name, scope, last_day)
+  claim fits(name, Scope { days: longer }, last_day)
+  claim fits(name, Scope { region: scope.region }, last_day)
+}
+
 // Returns the scopes, besides `everything`, of a file that has `names`.
 internal fn Plan.scopes_for(self, names: Set<Text>, last_day: Date?) -> Set<Scope> {
   claim every scope: Scope {
@@ -50,6 +63,15 @@ fn Plan.add_scopes(self, name: Str, last_day: Date?, edit found: Set<Scope>) {
   if region is not none { found.add(Scope { region }) }
   day = day_of(name)
   for days in @windows {
+    invariant every scope: Scope {
+      found.has(scope)
+        == ((old found).has(scope)
+          or scope != everything
+            and @keeps(scope)
+            and fits(name, scope, last_day)
+            and not (scope.days is some(later) and _rest.has(later)))
+    }
+
     if not is_in_window(day, days, last_day) { continue }
     found.add(Scope { days })
     if region is not none { found.add(Scope { region, days }) }
