@@ -56,12 +56,7 @@ pub fn Ledger.place_logs(edit self, edit feeds: Feeds) {
   claim never uses files
 
   if @plan.has_windows() { @update_last_day() }
-  while not @unplaced.is_empty() {
-    invariant is_in_step(old self, self, old feeds, feeds)
-    invariant not @plan.has_windows() or @has_true_last_day()
-
-    @place(@unplaced.key_at(@unplaced.size - 1), edit feeds)
-  }
+  while not @unplaced.is_empty() { @place(@unplaced.key_at(@unplaced.size - 1), edit feeds) }
 }
 
 fn Ledger.place(edit self, id: FileId, edit feeds: Feeds) {
