@@ -376,6 +376,22 @@ fn rename_in(top: io.Folder, renaming: Renaming) {
   }
 }
 
+test "a link that's removed while it's being traced gets no warning" with scenarios {
+  operation = each(1..=file_operations)
+  with_linked_log(() => {
+    in_tree(top => file_details.make_symlink_below(top, "link", "a.csv"))
+    (run, removed) = sim.pause_at_file_operation(
+      operation,
+      1m,
+      () => run_command("--once logs curve"),
+      _ => in_tree(top => top.remove("link")),
+    )
+
+    if operation == file_operations { expect removed is none }
+    expect run.exit_code == 0 and not run.stderr.contains("warn")
+  })
+}
+
 // --once has no later event to put a mistake right.
 test "wherever a scan has got to when names change, it counts each file once" with scenarios {
   name: Text = each("a.csv", "latest.csv")

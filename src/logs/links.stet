@@ -21,7 +21,11 @@ internal fn warning_for(top: Path, folder: io.Folder, name: Str) -> LinkWarning?
 
   trace_link(top, folder, name) catch _ {
     // Something on the way can't be read, so the link's own text is all there is to go by.
-    text = file_details.link_target_in(folder, name) catch _ { return :unknown }
+    text = file_details.link_target_in(folder, name) catch e {
+      is_gone = e.reason is :invalid | :missing | :not_folder
+      return if is_gone { none } else { :unknown }
+    }
+
     if stays_below_top(name, text) { none } else { :unknown }
   }
 }
