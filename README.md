@@ -2,7 +2,8 @@
 
 Watches a tree of prediction logs, and keeps an isotonic calibration curve of all their points in a
 CSV file. Appended lines are folded into the fit. When a file is truncated, replaced, rotated or
-removed, its old points are withdrawn, and blocks that they had merged split again. It runs on Linux.
+removed, its old points are withdrawn, and blocks that they had merged split again. It can also
+keep curves for each region and for the last N days. It runs on Linux.
 
 ## Running it
 `stet build -o tmp/calibrate` builds it.
@@ -27,6 +28,8 @@ Cut the log to its first two lines, and 0.2 gets a block of its own, with a rate
 
 | Option | What it does |
 |-|-|
+| `--by-region` | Adds curves for each region. |
+| `--days N` | Adds a window of the last N days, from 1 to 3660, for the whole tree and, with `--by-region`, for each region. It can be repeated. |
 | `--suffix SUFFIX` | Says how a log's name ends, in place of `.csv` and `.log`. It can be repeated. |
 | `--rescan-every 10m` | Sets how often the whole tree is checked for changes that had no event, such as another machine's writes over NFS. Lost events cause a rescan at once. |
 | `--once` | Writes the curve and exits. It warns of each log whose last line has no newline. |
@@ -52,8 +55,44 @@ shows in the curve after 55 ms, of which 50 are a wait for more events. To be su
 only an append, it checksums that one file again. A very large file is slower for that, and so is a
 curve with very many blocks, which needs more memory too: 2.6 GB for 2 million of them.
 
+## Regions and windows
+With `--by-region` or `--days`, all the curves go in the one file, and each row begins with three
+more fields. On the first example's log, before it was cut, `--by-region --days 7` gives
+
+    region,days,last_day,min_score,max_score,rate,weight,points
+    ,,,0.1,0.1,0.000000000,1,1
+    ...
+    ,7,2027-01-07,0.1,0.1,0.000000000,1,1
+    ...
+    eu,,,0.1,0.1,0.000000000,1,1
+    ...
+    eu,7,2027-01-07,0.9,0.9,1.000000000,2,1
+
+`region` is empty for the whole tree, and `days` and `last_day` are empty for all history. The whole
+tree comes first, and then regions in byte order. Within each, all history comes first, and then
+windows from shortest to longest. A curve with no points has no rows. A region's name is quoted as
+CSV if it has a comma, a double quote or a line break.
+
+Regions and days come only from the logs' paths below LOGS, which limits how a tree can be laid out:
+- **A region is the first folder.** A log directly under LOGS counts only for the whole tree. With
+  `2027-01-07/eu.csv`, the region would be `2027-01-07`.
+- **A day is the last real date that's written `YYYY-MM-DD`,** with no digit directly before or after
+  it. `eu/2027-01-07.csv` and `eu/2027-01-07/a.log` have one, and `20270107.csv` and `2027/01/07.csv`
+  don't. All of a log's lines count for that day.
+- **A name with no day is in no window.** With `--days`, the `scanned` line ends with `undated=N`,
+  the number of logs that have no dated name.
+
+A window is the N calendar days that end with the *last day*: the latest day of any name whose log
+has a point, in any region. The clock plays no part, so one log that's misdated far ahead moves every
+window there until it's renamed or removed. A file with several names is in a curve, once, if one of
+them fits both the region and the window.
+
+Each curve has its own fit, so memory and the time to start grow with the number of curves that a
+point is in. With 10 million scores in a year of five regions, `--by-region --days 7 --days 30` starts
+in 12 s and holds 1.9 GB. An append still shows after 55 ms, and a new day after 180 ms.
+
 ## What's proved
-These hold of the fit in memory, after any additions and withdrawals:
+These hold of each curve's fit in memory, after any additions and withdrawals:
 - The rates rise with the score, and blocks don't overlap. Rounding never puts two rates out of
   order.
 - Every point is in a block, and a block's count, weight and weighted outcomes are those of exactly
@@ -64,9 +103,14 @@ These hold of the fit in memory, after any additions and withdrawals:
 - Each point that's added or withdrawn reopens at most one leaf of the fit's search tree, and a leaf
   has at most 64 scores. That doesn't count rebalancing, or joining the blocks up again afterward.
 
-These hold of the way from the logs to the fit:
-- The fit holds just the points that are remembered for the logs, whichever call to the disk fails.
-  What's withdrawn for a file is exactly what was added for it.
+These hold of the way from the logs to the fits:
+- The whole tree's fit of all history holds just the points that are remembered for the logs,
+  whatever the options, and whichever call to the disk fails. What's withdrawn for a file is exactly
+  what was added for it.
+- Each region's or window's fit holds just the remembered points of the files that belong to it, each
+  once. A file belongs if one of its known names fits both the region and the window.
+- All the windows go by one last day, which is the latest day of any known name whose log has a
+  point. Moving points between curves reads no file.
 - The points that are remembered for a log are what the parser makes of each finished line that was
   read, in the order of the nearest header above it, however the bytes were cut into appends.
 - Once a log has been read, they're the points that are in its file and no others, whatever it held
@@ -80,8 +124,9 @@ These hold of the way from the logs to the fit:
 - A rescan tries to start its watch before it reads the tree.
 
 And these hold of the curve's file:
-- It's only ever written by an atomic save, of the text for the current fit. Once a save is asked
-  for, it's skipped only if the fit is the same as at the last one that succeeded.
+- It's only ever written by an atomic save, of the text for the current fits and last day, which are
+  all of one state of the logs. Once a save is asked for, it's skipped only if they're the same as at
+  the last one that succeeded.
 - Each save follows a check that the curve's path doesn't lead into the tree. A link that changes in
   the instant between the two isn't noticed.
 - Nothing else changes a file.
@@ -97,9 +142,12 @@ a negative count or weight, is checked on every change.
 - **What's in the tree:** which files are logs, which links lead out, listing and opening logs,
   leaving alone the names outside a path that's looked at, and telling whether the curve's path
   leads into the tree.
-- **The formats:** parsing one line or header, ordering scores, and the curve's text.
-- **That an append is cheap:** it reads no other log and lists no folder, and the fit's work hardly
-  grows with the history. The built program's CPU time and reads are measured on two million scores.
+- **The formats:** parsing one line or header, ordering scores, and the curves' text and order.
+- **What a name says:** finding its region and its day, comparing days, where a window begins, and
+  the count of undated logs.
+- **That an append or a move of the windows is cheap:** it reads no other log and lists no folder, and
+  the fit's work hardly grows with the history. The built program's CPU time and reads are measured
+  on two million scores, and with regions and windows on 730,000.
 
 The tests compare with an independent formula, run generated changes by several writers, fail each
 disk call in turn, simulate faults as the loop runs, and overflow the real kernel's queue of events.
@@ -107,7 +155,7 @@ disk call in turn, simulate faults as the loop runs, and overflow the real kerne
 ## Layout
 | Folder | What it has |
 |-|-|
-| src/fit | Points, exact totals, pooling, the tree that keeps the fit incremental, and batches of changes to it |
-| src/logs | The format of a line, which files are logs, their names, and what each has contributed |
+| src/fit | Points, exact totals, pooling, the tree that keeps the fit incremental, and batches of changes to each fit |
+| src/logs | The format of a line, which files are logs, their names, what each has contributed, and to which curves |
 | src/watch | The loop that waits for changes, and the curve's file |
 | slow | A test of a tree of 80,000 logs, which takes a minute: `slow/many_files.py tmp/calibrate` |
