@@ -1,10 +1,10 @@
 # Notes
 
 ## Open questions
-- **What of a link that leaves the tree, and comes back in through another link outside it?** The
-  program may not look there, so it's warned of as leading out. The exception is the link that LOGS
-  itself goes through. A way back by LOGS's own absolute path gets no warning, and one that may be by
-  a relative LOGS gets the "may lead out" warning.
+- **Should rows that `--score-places` makes look alike be merged?** The ticket only changes how a
+  score is written, so they aren't. At two places, blocks at 0.101 and 0.104 are two rows that both
+  show `0.10`, each with its own rate, and a lookup of 0.10 finds both. Rounding the scores before
+  the fit would give each one rate, but would change the rates, weights and counts too.
 
 ## Rules that must always hold
 1. The fitted rate never goes down as the score goes up.
@@ -25,6 +25,7 @@
 10. All curves in one saved file are of the same state of the logs, with the same last day.
 11. The whole tree's curve of all history is the same with `--by-region` and `--days` as without.
 12. The program has no access outside LOGS, except to CURVE.
+13. With `--score-places N`, every score in the curve's file has exactly N places.
 
 ## Other rules
 - A log name's region is the first folder of its path below LOGS, and its day is the last real date
@@ -38,6 +39,8 @@
 - An append reads no other log and refits no history, and neither does a move of the windows.
 - Points with the same score are always in one block, and neighbors with exactly equal rates are
   merged. A score between two blocks is in neither, and is left to the dashboard.
+- `--score-places` rounds the decimal that the curve shows without it, and not the log's own text.
+  So a log's `0.14499999999999999`, which is the same float as `0.145`, is `0.15` at two places.
 - With no points, the curve is just its header.
 - Scores are 64-bit floats. Outcomes and weights are rounded to nine places before their ranges are
   checked, with no warning, so a weight that rounds to 0 is malformed. One with more places is read
@@ -59,6 +62,9 @@
   not its target exists, is named in a warning when it's first seen, and not again at each rescan.
   A hidden link, one named `lost+found` directly under LOGS, a loop or one that stays in the tree
   gets no warning. One that's seen to go or to stay in, and then leads out, is named again.
+- A link that leaves the tree and comes back through another link outside is warned of as leading
+  out. The exception is the link that LOGS itself goes through. A way back by LOGS's own absolute
+  path gets no warning, and one that may be by a relative LOGS gets the "may lead out" warning.
 - Where the program can't tell, the warning is that the link "may lead out". That's so if it comes
   back by `..` from a folder outside, or if its target is behind a folder that can't be read, unless
   it's a relative link that never goes above LOGS.
