@@ -1,0 +1,27 @@
+// Writes a score to a set number of decimal places.
+pub module
+
+pub type Places = Int where 0 <= it <= 9
+
+// It rounds the decimal that the score prints as. `to_fixed` goes by the float's exact value, which
+// for 0.145 is just below the tie, and for 1e23 isn't a 1 and zeros.
+internal fn with_places(score: F64, places: Places) -> Text {
+  (digits, exponent) = score.decimal_digits() else panic("a log's scores are finite")
+
+  // Counted in units of the last place, the score is `kept` and then `zeros` zeros.
+  zeros = max(exponent + places, 0)
+  kept = round_off(digits.abs(), max(-exponent - places, 0))
+  units = kept.zero_pad(places + 1 - zeros) + "0".repeat(zeros)
+
+  sign = if digits < 0 and kept > 0 { "-" } else { "" }
+  point = units.size - places
+  if places == 0 { "{sign}{units}" } else { "{sign}{units[..point]}.{units[point..]}" }
+}
+
+// Drops the last `count` digits of `number`, and rounds a tie up.
+fn round_off(number: Int, count: Int) -> Int {
+  require 0 <= number < 100_000_000_000_000_000 and count >= 0
+
+  unit = 10.checked_pow(count) else return 0  // The number is far below half of that.
+  (number + unit / 2) / unit
+}
