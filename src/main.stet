@@ -1,5 +1,5 @@
-// calibrate LOGS CURVE [--by-region] [--days N]... [--suffix SUFFIX]...
-//                      [--rescan-every DURATION] [--once]
+// calibrate LOGS CURVE [--by-region] [--days N]... [--score-places N]
+//                      [--suffix SUFFIX]... [--rescan-every DURATION] [--once]
 //
 // Keeps an isotonic fit of the prediction logs below LOGS in the file CURVE.
 import cli
@@ -9,6 +9,7 @@ import ./fit/scopes { Days }
 import ./logs/listing { Tree }
 import ./logs/plan { Plan }
 import ./watch/calibration { Calibration }
+import ./watch/places { Places }
 import ./watch/watcher
 
 // Saving the curve is the only way in which any file is changed.
@@ -20,6 +21,7 @@ data Options {
   curve: cli.File,               // the CSV file to write, outside that folder
   by_region: Bool,               // add curves for each folder directly under LOGS
   days: List<Days>,              // add curves of the last N days, by the dates in the logs' paths
+  score_places: Places?,         // write min_score and max_score with exactly N decimal places
   suffixes: List<Text>,          // how a log's name ends, in place of .csv and .log
   rescan_every: Interval = 10m,  // how often to look for changes that had no event
   once: Bool,                    // write the curve and exit
@@ -29,6 +31,7 @@ Options is cli.Cli {
   logs as "LOGS"
   curve as "CURVE"
   days as "--days N"
+  score_places as "--score-places N"
   suffixes as "--suffix SUFFIX"
   rescan_every as "--rescan-every DURATION"
 }
@@ -63,7 +66,7 @@ fn run(options: Options) -> u8 {
   }
 
   plan = Plan { by_region: options.by_region, windows: Set.of(options.days) }
-  calibration = Calibration.new(tree, output, plan)
+  calibration = Calibration.new(tree, output, plan, options.score_places)
   if options.once { return run_once(calibration) }
 
   // A signal needs no handler, since the curve is replaced in one step and nothing else is saved.

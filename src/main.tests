@@ -39,7 +39,8 @@ test "the logs of a tree are fitted together" with scenarios {
 
 // Runs --once on a tree that has just `files`, and returns what it logged.
 fn expect_rows(files: [(Text, Text)], rows: [Str], options: Str = "") -> Text {
-  first_line = if options.is_empty() { copy header } else { "region,days,last_day,{header}" }
+  has_labels = options.contains("--by-region") or options.contains("--days")
+  first_line = if has_labels { "region,days,last_day,{header}" } else { copy header }
   var logged = ""
   scenarios.run(main, autostart: false, () => {
     for (name, text) in files { write_file("logs/{name}", text) }
@@ -227,6 +228,109 @@ test "either option changes the header, even with no points" with scenarios {
     run = run_command("--once logs curve --suffix .none {option}")
     expect read_file("curve") == "region,days,last_day,{header}"
     expect run.stderr.contains("undated") == (option == "--days 1")
+  })
+}
+
+test "--score-places changes how the scores are written, and nothing else" with scenarios {
+  _ = expect_rows(
+    [("eu/a.csv", "0.10433,0,1\n0.2071,1,1\n0.29999,0,3\n0.9,1,2\n")],
+    ["0.10,0.10,0.000000000,1,1", "0.21,0.30,0.250000000,4,2", "0.90,0.90,1.000000000,2,1"],
+    "--score-places 2",
+  )
+}
+
+test "--score-places takes a tie away from zero, and gives zero no sign" with scenarios {
+  log = "-0.125,0,1\n-0.004,0.1,1\n0.145,0.2,1\n0.3449999,0.3,1\n0.995,0.4,1.5\n2.675,1,1\n"
+  _ = expect_rows(
+    [("a.csv", log)],
+    [
+      "-0.13,-0.13,0.000000000,1,1",
+      "0.00,0.00,0.100000000,1,1",
+      "0.15,0.15,0.200000000,1,1",
+      "0.34,0.34,0.300000000,1,1",
+      "1.00,1.00,0.400000000,1.5,1",
+      "2.68,2.68,1.000000000,1,1",
+    ],
+    "--score-places 2",
+  )
+}
+
+test "--score-places 0 writes no decimal point" with scenarios {
+  _ = expect_rows(
+    [("a.csv", "-0.4,0,1\n300.5,1,1\n612.4,0,1\n850,1,2\n1e21,1,1\n")],
+    [
+      "0,0,0.000000000,1,1", "301,612,0.500000000,2,2",
+      "850,1000000000000000000000,1.000000000,3,2",
+    ],
+    "--score-places 0",
+  )
+}
+
+test "--score-places writes very small and very large scores with no exponent" with scenarios {
+  log = "1e-7,0,1\n0.000947371125867339,0,1\n0.30000000000000004,1,1\n0.9999999996,0,2\n1e23,1,1\n"
+  _ = expect_rows(
+    [("a.csv", log)],
+    [
+      "0.000000100,0.000947371,0.000000000,2,2",
+      "0.300000000,1.000000000,0.333333333,3,2",
+      "100000000000000000000000.000000000,100000000000000000000000.000000000,1.000000000,1,1",
+    ],
+    "--score-places 9",
+  )
+}
+
+test "--score-places applies to every region and window" with scenarios {
+  _ = expect_rows(
+    [
+      ("eu/2027-01-06.csv", "0.12345,1,1\n"),
+      ("eu/2027-01-07.csv", "outcome,score,weight\n0,0.5,1\n"),
+      ("us/2027-01-06.csv", "0.87654,1,2\n"),
+    ],
+    [
+      ",,,0.123,0.500,0.500000000,2,2",
+      ",,,0.877,0.877,1.000000000,2,1",
+      ",1,2027-01-07,0.500,0.500,0.000000000,1,1",
+      "eu,,,0.123,0.500,0.500000000,2,2",
+      "eu,1,2027-01-07,0.500,0.500,0.000000000,1,1",
+      "us,,,0.877,0.877,1.000000000,2,1",
+    ],
+    "--by-region --days 1 --score-places 3",
+  )
+}
+
+test "blocks whose scores round to the same number keep their own rows" with scenarios {
+  _ = expect_rows(
+    [("a.csv", "0.104,1,2\n0.101,0,1\n0.14499999999999999,1,1\n")],
+    ["0.10,0.10,0.000000000,1,1", "0.10,0.15,1.000000000,3,2"],
+    "--score-places 2",
+  )
+}
+
+test "a running program keeps to --score-places as logs change" with scenarios {
+  with_logs(() => {
+    _program = start_command("logs curve --score-places 2")
+    wait(1s)
+    expect read_file("curve")
+      == "{header}0.10,0.10,0.000000000,1,1\n0.20,0.30,0.250000000,4,2\n"
+        + "0.90,0.90,1.000000000,2,1\n"
+    in_tree(top => top.save("us/1.log", "0.995 1 1\n"))
+    wait(1s)
+    expect read_file("curve") == "{header}0.10,0.10,0.000000000,1,1\n0.20,1.00,1.000000000,2,2\n"
+  })
+}
+
+test "--score-places has to be a whole number from 0 to 9" with scenarios {
+  count = each("10", "-1", "1.5", "two", "99999999999999999999", "")
+  with_logs(() => {
+    run = run_command("--once logs curve --score-places {count}")
+    expect run.exit_code == 2 and run.stderr.contains("--score-places") and run.stdout == ""
+    expect read_file("curve") is none
+  })
+}
+
+test "--help lists --score-places" with scenarios {
+  with_logs(() => {
+    expect run_command("--help").stdout.contains("--score-places N")
   })
 }
 

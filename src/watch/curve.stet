@@ -7,12 +7,13 @@ import /src/fit/points { Exact, value_of }
 import /src/fit/scopes { Scope }
 import /src/fit/tallies { Tally }
 import /src/logs/plan { Plan }
+import ./places { Places, with_places }
 
 const needs_quotes = ascii_set(",\"\r\n")
 const billion = 1_000_000_000
 
 // It returns bytes, since a region's name needn't be UTF-8.
-internal fn render(plan: Plan, fits: Fits, last_day: Date?) -> List<u8> {
+internal fn render(plan: Plan, fits: Fits, last_day: Date?, score_places: Places?) -> List<u8> {
   var file = List<u8>()
   if not plan.has_one_curve() { file.extend("region,days,last_day,") }
   file.extend("min_score,max_score,rate,weight,points\n")
@@ -20,7 +21,7 @@ internal fn render(plan: Plan, fits: Fits, last_day: Date?) -> List<u8> {
     start: List<u8> = if plan.has_one_curve() { [] } else { label(scope, last_day) }
     for block in fits[scope].blocks() {
       file.extend(start)
-      file.extend(row(block))
+      file.extend(row(block, score_places))
     }
   }
 
@@ -46,8 +47,13 @@ fn quoted(field: Str) -> Text {
   if field.find_in(needs_quotes) is none { field } else { "\"{field.replace("\"", "\"\"")}\"" }
 }
 
-fn row(block: Block) -> Text {
-  scores = "{value_of(block.low)},{value_of(block.high)}"
+fn row(block: Block, score_places: Places?) -> Text {
+  (low, high) = (value_of(block.low), value_of(block.high))
+  scores = match score_places {
+    some(count) => "{with_places(low, count)},{with_places(high, count)}"
+    none => "{low},{high}"
+  }
+
   "{scores},{rate(block.tally)},{weight(block.tally)},{block.tally.points}\n"
 }
 
@@ -83,7 +89,7 @@ test "a block's row has its scores, rate, weight and count" {
     Block { low: points.score_of(-2.5), high: points.score_of(0.1), tally: heavy },
     Block { low: points.score_of(3.0), high: points.score_of(3.0), tally: two_thirds },
   ]
-  expect blocks.map(block => row(block))
+  expect blocks.map(block => row(block, none))
     == ["-2.5,0.1,0.000000000,100000000000,100\n", "3,3,0.666666667,1.5,2\n"]
 }
 
@@ -97,7 +103,7 @@ test "a row reads back as its block" (
   if not low.is_finite() or not high.is_finite() { return }  // A log can't hold any other.
   tally = Tally { points: count, weight: total.units, hits: i128(total.units) * mean.units }
   block = Block { low: points.score_of(low), high: points.score_of(high), tally }
-  fields = row(block).lines()[0].split(',').map(field => copy field)
+  fields = row(block, none).lines()[0].split(',').map(field => copy field)
   expect fields.size == 5 and fields[0].to_float() == low and fields[1].to_float() == high
   expect Exact.read(fields[2]) == mean and Exact.read(fields[3]) == total
   expect fields[4].to_int() == count
