@@ -3,7 +3,7 @@
 import file_details
 import system { Disks, FakeDisk, FakeLog }
 import /src/fit/model { Sample }
-import /src/fit/points { value_of }
+import /src/fit/points { Score, value_of }
 
 with Fs, Disk, Disks, FileInfo, FileControl = FakeDisk.new(), Log = FakeLog.new()
 
@@ -107,8 +107,13 @@ fn Writer.last_day(self) -> Day {
   days.max_by(day => Int(day)) else :undated
 }
 
+// A sample's score is a whole number, so it needs no rounding.
+fn as_shown(score: Score, score_places: Places?) -> Text {
+  value_of(score).to_fixed(score_places else 0)
+}
+
 // The totals are so small that a float rounds each rate as exact arithmetic does.
-fn Writer.rows(self, region: Region, days: Int?) -> List<Text> {
+fn Writer.rows(self, region: Region, days: Int?, score_places: Places?) -> List<Text> {
   last_day = @last_day()
   window = match days {
     some(count) => "{count},{last_day.text}"
@@ -124,17 +129,18 @@ fn Writer.rows(self, region: Region, days: Int?) -> List<Text> {
 
   model.fit(members.keys().flat_map(file => @files[file])).map(block => {
     rate = F64(block.tally.hits) / F64(block.tally.weight) / 1e9
-    "{region.folder},{window},{value_of(block.low)},{value_of(block.high)},{rate.to_fixed(9)},"
+    (low, high) = (as_shown(block.low, score_places), as_shown(block.high, score_places))
+    "{region.folder},{window},{low},{high},{rate.to_fixed(9)},"
       + "{block.tally.weight / 1_000_000_000},{block.tally.points}"
   })
 }
 
-fn Writer.all_rows(self, plan: Plan) -> List<Text> {
+fn Writer.all_rows(self, plan: Plan, score_places: Places?) -> List<Text> {
   var rows = List<Text>()
   for region in Region.all {
     if region is not :top and not plan.by_region { continue }
-    rows.append(@rows(region, none))
-    for days in plan.windows.keys().sorted() { rows.append(@rows(region, days)) }
+    rows.append(@rows(region, none, score_places))
+    for days in plan.windows.keys().sorted() { rows.append(@rows(region, days, score_places)) }
   }
 
   rows
@@ -158,17 +164,19 @@ fn every_kind_of_plan() -> [Plan; 3] {
 // unseen, which may wait for a rescan, so a burst has at most two.
 test "after any changes, each curve is the textbook fit of the files that belong to it" (
   bursts: List<(Edit, Edit?)>,
+  score_places: Places?,
 ) {
   io.make_folders("logs")
   plan = every_kind_of_plan()[each(0..3)]
   tree = Tree { top: "logs", suffixes: [".csv"] }
   var writer = Writer {}
-  var calibration = Calibration.new(tree, "curve", plan), plain = Calibration.new(tree, "plain")
+  var calibration = Calibration.new(tree, "curve", plan, score_places)
+  var plain = Calibration.new(tree, "plain", Plan {}, score_places)
   for (first, second) in bursts {
     var paths = writer.apply(first)
     if second is some(change) { paths.append(writer.apply(change)) }
     rows = saved_rows(edit calibration, paths)
-    expect rows == writer.all_rows(plan)
+    expect rows == writer.all_rows(plan, score_places)
     expect rows.filter_map(row => copy try row.strip_prefix(",,,")) == saved_rows(edit plain, paths)
 
     dated =
