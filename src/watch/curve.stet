@@ -7,7 +7,7 @@ import /src/fit/points { Exact, value_of }
 import /src/fit/scopes { Scope }
 import /src/fit/tallies { Tally }
 import /src/logs/plan { Plan }
-import ./places { Places, with_places }
+import ./places { Places, has_places, with_places }
 
 const needs_quotes = ascii_set(",\"\r\n")
 const billion = 1_000_000_000
@@ -48,6 +48,12 @@ fn quoted(field: Str) -> Text {
 }
 
 fn row(block: Block, score_places: Places?) -> Text {
+  claim if score_places is some(count) {
+    result.cut(',') is (min_score, some(rest))
+      and has_places(min_score, count)
+      and has_places(rest.cut(',').0, count)
+  }
+
   (low, high) = (value_of(block.low), value_of(block.high))
   scores = match score_places {
     some(count) => "{with_places(low, count)},{with_places(high, count)}"
