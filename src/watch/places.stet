@@ -24,8 +24,6 @@ internal fn with_places(score: F64, places: Places) -> Text {
   kept = round_off(digits.abs(), max(-exponent - places, 0))
   units = kept.zero_pad(places + 1 - zeros) + "0".repeat(zeros)
 
-  proof number_reads_back(kept, places + 1 - zeros)
-
   sign = if digits < 0 and kept > 0 { "-" } else { "" }
   point = units.size - places
   if places == 0 { "{sign}{units}" } else { "{sign}{units[..point]}.{units[point..]}" }

@@ -168,5 +168,7 @@ internal proof fn totals_decide_entries(a: [Entry], b: [Entry]) {
   prove every at in 0..a.size { b.has(a[at]) } by { shares_entry(a, b, at) }
 
   // The same holds the other way, and two sorted lists with the same members are equal.
-  prove every at in 0..b.size { a.has(b[at]) } by { shares_entry(b, a, at) }
+  prove every at in 0..b.size { a.has(b[at]) } by {
+    shares_entry(b, a, at)  // This time a and b swap roles.
+  }
 }

@@ -29,5 +29,5 @@ internal proof fn digest_is_right(hash: xxh.Xxh64, bytes: [u8]) {
 
   // Hashing in pieces gives the hash of the whole.
   xxh.adds_concatenate64(xxh.Xxh64.new(), hash, bytes, [])
-  xxh.new_matches_spec64(xxh.Xxh64.new(), 0, bytes)
+  xxh.new_matches_spec64(xxh.Xxh64.new(), 0, bytes)  // That's the checksum with a seed of 0.
 }
