@@ -30,6 +30,7 @@ Cut the log to its first two lines, and 0.2 gets a block of its own, with a rate
 |-|-|
 | `--by-region` | Adds curves for each region. |
 | `--days N` | Adds a window of the last N days, from 1 to 3660, for the whole tree and, with `--by-region`, for each region. It can be repeated. |
+| `--score-places N` | Writes `min_score` and `max_score` with exactly N decimal places, from 0 to 9, in every curve. |
 | `--suffix SUFFIX` | Says how a log's name ends, in place of `.csv` and `.log`. It can be repeated. |
 | `--rescan-every 10m` | Sets how often the whole tree is checked for changes that had no event, such as another machine's writes over NFS. Lost events cause a rescan at once. |
 | `--once` | Writes the curve and exits. It warns of each log whose last line has no newline. |
@@ -91,6 +92,22 @@ Each curve has its own fit, so memory and the time to start grow with the number
 point is in. With 10 million scores in a year of five regions, `--by-region --days 7 --days 30` starts
 in 12 s and holds 1.9 GB. An append still shows after 55 ms, and a new day after 180 ms.
 
+## Scores to a set number of places
+Without `--score-places`, a score is the shortest decimal that identifies it, such as
+`0.000947371125867339` or `1e-7`. With it, that decimal goes to the nearest number that has N places,
+and a tie goes away from zero, as in a spreadsheet:
+
+| Without the option | `--score-places 2` | `--score-places 0` |
+|-|-|-|
+| `0.145` | `0.15` | `0` |
+| `-0.125` | `-0.13` | `0` |
+| `1e-7` | `0.00` | `0` |
+| `1e+21` | `1000000000000000000000.00` | `1000000000000000000000` |
+
+The fit still goes by the full scores, so the rows and their other fields stay the same. **Several
+rows can therefore show the same score,** each with its own rate, from the lowest rate up. On 10
+million scores from 0 to 1, 573 rows shared the 101 scores that two places can show.
+
 ## What's proved
 These hold of each curve's fit in memory, after any additions and withdrawals:
 - The rates rise with the score, and blocks don't overlap. Rounding never puts two rates out of
@@ -130,6 +147,8 @@ And these hold of the curve's file:
 - Each save follows a check that the curve's path doesn't lead into the tree. A link that changes in
   the instant between the two isn't noticed.
 - Nothing else changes a file.
+- A row that's written to N places has exactly N in both its scores, with no exponent, and with no
+  decimal point if N is 0. That `--score-places` reaches every row is only tested.
 
 The proofs don't rule out a panic. That no total overflows, and that a withdrawal leaves no score with
 a negative count or weight, is checked on every change.
@@ -143,6 +162,9 @@ a negative count or weight, is checked on every change.
   leaving alone the names outside a path that's looked at, and telling whether the curve's path
   leads into the tree.
 - **The formats:** parsing one line or header, ordering scores, and the curves' text and order.
+- **Which number a score is rounded to,** its sign, and that rounding keeps scores in order. Only the
+  step that drops digits from a whole number is proved to give the nearest. The built program is
+  compared with Python's decimals, on ties and on scores of every size.
 - **What a name says:** finding its region and its day, comparing days, where a window begins, and
   the count of undated logs.
 - **That an append or a move of the windows is cheap:** it reads no other log and lists no folder, and
