@@ -109,58 +109,65 @@ rows can therefore show the same score,** each with its own rate, from the lowes
 million scores from 0 to 1, 573 rows shared the 101 scores that two places can show.
 
 ## What's proved
-These hold of each curve's fit in memory, after any additions and withdrawals:
+The proofs cover what the program does with the logs that it looks at. That it notices every change,
+and how soon the curve shows it, is only tested.
+
+Each curve's fit, after any additions and withdrawals:
 - The rates rise with the score, and blocks don't overlap. Rounding never puts two rates out of
   order.
-- Every point is in a block, and a block's count, weight and weighted outcomes are those of exactly
-  the points inside it. Its rate is their weighted mean, to the nearest billionth.
+- Every point is in a block, and a block's count and weight are those of exactly the points inside
+  it. Its rate is their weighted mean, to the nearest billionth.
 - Adding or withdrawing a point changes the totals at its score by just that point, and no others.
 - The blocks are those of a fit from scratch, and depend only on the points that remain. No block
   stays merged if its lower scores have a lower rate than the rest.
-- Each point that's added or withdrawn reopens at most one leaf of the fit's search tree, and a leaf
-  has at most 64 scores. That doesn't count rebalancing, or joining the blocks up again afterward.
+- Adding or withdrawing a point goes back to the totals of at most 64 scores. That doesn't limit its
+  time, since it leaves out joining the blocks up again and rebalancing the fit's search tree.
 
-These hold of the way from the logs to the fits:
-- The whole tree's fit of all history holds just the points that are remembered for the logs,
-  whatever the options, and whichever call to the disk fails. What's withdrawn for a file is exactly
-  what was added for it.
-- Each region's or window's fit holds just the remembered points of the files that belong to it, each
-  once. A file belongs if one of its known names fits both the region and the window.
-- All the windows go by one last day, which is the latest day of any known name whose log has a
-  point. Moving points between curves reads no file.
-- The points that are remembered for a log are what the parser makes of each finished line that was
-  read, in the order of the nearest header above it, however the bytes were cut into appends.
-- Once a log has been read, they're the points that are in its file and no others, whatever it held
-  before. That's if the file holds still meanwhile, and a rewrite doesn't happen to have the same
-  64-bit checksum as what it replaced.
-- Points are remembered for a file, by the device and inode that it had when it was opened, and not
-  for each of its names. None are kept for a file that has no known name left.
-- When a path is looked at, each file that has a name at or below it, or had one, is kept only if it
-  has just been read in that way. It's always kept if it has a name left and can be read. Each name
-  that the listing finds there is recorded, unless it can't be opened.
-- A rescan tries to start its watch before it reads the tree.
+Reading the logs:
+- A log's points are just those of its finished lines, each read in the column order of the nearest
+  header above it, however the bytes were cut into appends.
+- Just after a log is read, the program holds the points that are in it and no others, whatever it
+  held before. That's if the file holds still meanwhile, and a rewrite doesn't happen to have the
+  same 64-bit checksum as what it replaced.
+- A file's points are held once, however many names it has, and go when its last name is seen to go.
+- When the program looks at a file or a folder, it reads each log that it finds there, and each that
+  used to be there and still has another name. It drops one only if it can't be read or has no name
+  left.
+- A rescan tries to start watching the tree before it reads it.
 
-And these hold of the curve's file:
-- It's only ever written by an atomic save, of the text for the current fits and last day, which are
-  all of one state of the logs. Once a save is asked for, it's skipped only if they're the same as at
-  the last one that succeeded.
+Which points are in which curve:
+- The whole tree's curve of all history has just the points that are held for the logs, whatever the
+  options, and whichever call to the disk fails. What's withdrawn for a file is exactly what was
+  added for it.
+- A region's or a window's curve has just the points of the files that belong to it, each once. A
+  file belongs if one of the names that it's been seen under fits both the region and the window.
+- All the windows end on one day, which is the latest in the path of any log that has a point. Moving
+  a window reads no file.
+
+The curve's file:
+- It's replaced in one step, with the current curves, which are all of one state of the logs. A
+  device such as `/dev/stdout` is written directly.
+- A save is skipped as needless only if no curve has changed since the last one that succeeded.
 - Each save follows a check that the curve's path doesn't lead into the tree. A link that changes in
   the instant between the two isn't noticed.
-- Nothing else changes a file.
+- The program changes no other file.
 - A row that's written to N places has exactly N in both its scores, with no exponent, and with no
-  decimal point if N is 0. That `--score-places` reaches every row is only tested.
+  decimal point if N is 0.
 
-The proofs don't rule out a panic. That no total overflows, and that a withdrawal leaves no score with
-a negative count or weight, is checked on every change.
+The proofs don't rule out a crash. That no total overflows, and that a withdrawal leaves no score with
+a negative count or weight, is checked on every change, and the program stops if a check fails.
 
 ## What's only tested
-- **Which paths are looked at, and when:** following events, rescanning on time, retrying, noticing
-  that LOGS leads to another folder, and keeping up with a writer that never pauses. So is when a
-  save is asked for, and that a rescan puts back a curve that someone removed or changed.
+- **Which paths are looked at, and when:** watching every folder, following events, rescanning on
+  time, retrying, noticing that LOGS leads to another folder, and keeping up with a writer that never
+  pauses.
+- **When the curve is saved:** that it follows each change, that it waits up to 5 seconds for a log
+  that can't be read, and that a rescan puts back a curve that someone removed or changed.
+- **That each option takes effect,** including that `--score-places` reaches every row.
 - **What's logged,** and that the program goes quiet even if its own log is in the tree.
-- **What's in the tree:** which files are logs, which links lead out, listing and opening logs,
-  leaving alone the names outside a path that's looked at, and telling whether the curve's path
-  leads into the tree.
+- **What's in the tree:** which files are logs, which names are of the same file, which links lead
+  out, listing and opening logs, leaving alone the names outside a path that's looked at, and telling
+  whether the curve's path leads into the tree.
 - **The formats:** parsing one line or header, ordering scores, and the curves' text and order.
 - **Which number a score is rounded to,** its sign, and that rounding keeps scores in order. Only the
   step that drops digits from a whole number is proved to give the nearest. The built program is
