@@ -88,3 +88,89 @@ Each of these was tried. All but the last follow from README.md or NOTES.md, but
 - 58,400 day folders that were moved, linked and removed in bulk, and a path of over 6,000 bytes.
 
 NFS, mounts inside the tree, a full disk and running out of watches weren't tried.
+
+## 2027-01-07, a second review, at 3b328dd
+The code is the same as above, and those two bugs are still open. This review looked at changes that
+land while the program is reading, failing system calls, and the process's surroundings. It found two
+more bugs. Each input below is a race, and went wrong in three runs of three. The change has to come
+while the logs are being read, so a faster machine may need a shorter `sleep`.
+
+### Bug 3: a log that's rotated during `--once` is left out, with no warning
+**Input.** Two logs are rotated, as they might be at midnight while a scheduled `--once` runs:
+
+    mkdir logs
+    seq -f '%.0f,0,1' 3000000 > logs/eu.log
+    seq -f '%.0f,1,1' 3000000 > logs/us.log
+    calibrate --once logs curve.csv & sleep 0.2
+    for r in eu us; do mv logs/$r.log logs/$r-old.log; touch logs/$r.log; done
+    wait $!
+
+**The right answer** is `1,3000000,0.500000000,6000000,6000000`, which a second run gives. Every point
+was in a log before, during and after the run. NOTES.md says that `eu.log`, "renamed to `eu-old.log`,
+still counts", and that each point on disk counts once. It would also be fair to write no curve and
+exit with 1, as it does if LOGS itself is replaced during the run.
+
+**What it did.** It saved `1,3000000,0.000000000,3000000,3000000` and exited with 0. Half the points
+are missing, and the rate is 0 and not 0.5. Its only message was `scanned`, with `unreadable=0`.
+
+It also happens if a log is copied to another log name and then emptied, or if a folder is renamed.
+At README.md's size, 10 million points in 200 files, renaming one of four regions a second into the
+7 s run lost up to 2.5 million points, in three runs of four. A live program that was starting
+replaced a complete curve with one that lacked that region, and put it right 2.5 s later.
+
+### Bug 4: a log that's re-exported during `--once` gives a mix of its old and new points
+**Input.**
+
+    mkdir logs
+    seq -f '%.0f,0,1' 1000000 3999999 > logs/a.csv
+    seq -f '%.0f,1,1' 1000000 3999999 > new.csv
+    calibrate --once logs curve.csv & sleep 0.2
+    cp new.csv logs/a.csv
+    wait $!
+
+**The right answer** is the curve of something that the log held, such as the new export's
+`1000000,3999999,1.000000000,3000000,3000000`, or else no curve and an exit with 1. SPEC.md says that
+a point from a replaced part of a file never stays in the fit. README.md's proof is only for a file
+that holds still, but nothing tells the user that this one didn't.
+
+**What it did.** It exited with 0, warned of nothing, and saved a step that's in neither export. The
+old and new points were never on disk in that log together:
+
+    1000000,2048575,0.000000000,1048576,1048576
+    2048576,3999999,1.000000000,1951424,1951424
+
+With lines of uneven length, it also joined parts of an old and a new line, and warned of a malformed
+line that neither export has. A live program saved such a mix too, and put it right 2.5 s later.
+
+### For the owner to decide
+Each of these was tried, and could hurt a user.
+- **If nothing reads standard error, the curve stops.** With it on a pipe whose reader had stalled,
+  4,000 warnings filled the pipe. A point that was then cut was still in the curve 8 seconds later.
+- **A live program doesn't warn of a finished export that lacks its last newline.** Its last point
+  never counts. A log whose lines end with just a carriage return is left out whole. Only
+  `unfinished_lines`, at the next rescan, shows either.
+- **A suffix that matches nothing gives an empty curve, and exits with 0.** `--suffix '*.csv'` and
+  `--suffix .csv,.log` both do, and only `logs=0` shows it. `A.CSV` is left out with no warning too.
+- **A rewrite through a memory map isn't noticed while the writer keeps the file open,** even after
+  a flush. The old point was still there after 10 seconds. NOTES.md says that a change through a log
+  name "shows at once", and doesn't give this exception.
+- **Not every name for a stream works as CURVE.** `>(command)` and `/proc/self/fd/1` get "access is
+  denied". `/dev/fd/3` with `3>> all.csv` erases what that file held, while `/dev/stdout` appends.
+
+### What else was tried, and was right
+- About 470 live runs in which system calls were made to fail: no watches left, a full disk, failed
+  syncs, renames, reads and listings, and no file descriptors left. Each recovered, or exited with 1
+  before it had finished its first save. Those that recovered left no temporary file.
+- 300 live runs in which folders were made, moved, swapped and removed while slowed calls were still
+  setting up watches. Every folder was followed afterward. These runs, and those above, were compared
+  with `--once` on the tree at rest.
+- 900 days of a rolling 30-day history, with a rescan every 3 seconds. Memory stayed near 110 MB, and
+  no descriptor leaked. Three writers at full speed added 10 million points to 10 million, through
+  four losses of events, and the curve came out right.
+- LOGS itself at modes 000, 111, 333 and 444, and CURVE's folder made read-only, removed and put back.
+- Twenty shapes of data, for speed: sorted, tied and clustered scores, up to 60 digits, and all-bad
+  lines. None took over a second for 500,000 lines.
+- Region and log names of every byte but `/`, `.` and zero, names of 255 bytes, extreme
+  `--rescan-every` times, many spellings of the two paths, closed or full standard streams, and signals.
+
+NFS and mounts inside the tree still haven't been tried.
