@@ -45,5 +45,15 @@ def main():
     loans = [Decimal(rng.randint(100_000, 900_000)) / 100_000 for _ in scores]
     expect_same_fit(calibrated, loans, [100_000, 100_000_000])
 
+    # Every size of weight that's allowed, and rates that nearly or exactly tie, which no estimate
+    # can put in order.
+    for points in [
+        calibrated,
+        [(score, "0.333333333") for score in scores],
+        [(score, f"0.99999999{rng.randrange(10)}") for score in scores],
+    ]:
+        weights = [Decimal(rng.randint(1, 1000)) / 10**9 for _ in scores]
+        expect_same_fit(points, weights, [10**6 + 1, 10**9, 10**12 + 1, 10**15 - 1])
+
 
 main()
