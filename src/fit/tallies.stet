@@ -2,6 +2,7 @@
 pub module
 
 import ./points { Point, Score }
+import ./wide
 
 // `weight` is in billionths, as a Weight's units are. `hits` adds up weight times outcome, so it's
 // in billionths of those. Overflowing it takes over a hundred billion points of the largest weight.
@@ -77,19 +78,12 @@ pub fn Tally.plus(self, other: Tally) -> Tally {
 
 fn Tally.is_zero(self) -> Bool { @points == 0 and @weight == 0 and @hits == 0 }
 
-// Compares the weighted means exactly.
+// Compares the weighted means exactly, and in the same time however large the totals are.
 internal fn Tally.has_lower_rate(self, other: Tally) -> Bool {
   require @weight > 0 and other.weight > 0
   claim result == (@hits * other.weight < other.hits * @weight)
 
-  if @hits.checked_mul(other.weight) is some(left)
-      and other.hits.checked_mul(@weight) is some(right) {
-    return left < right
-  }
-
-  // This is slower, but its product can't overflow.
-  scaled_hits = @hits.mul_div(other.weight, @weight, :floor) else panic("an outcome is at most 1")
-  scaled_hits < other.hits
+  wide.product(@hits, other.weight).is_below(wide.product(other.hits, @weight))
 }
 
 // Returns one entry for each score, in order. A score whose entries cancel out is left out.
