@@ -231,7 +231,7 @@ test "either option changes the header, even with no points" with scenarios {
   })
 }
 
-test "--score-places changes how the scores are written, and nothing else" with scenarios {
+test "--score-places sets how the scores are written" with scenarios {
   _ = expect_rows(
     [("eu/a.csv", "0.10433,0,1\n0.2071,1,1\n0.29999,0,3\n0.9,1,2\n")],
     ["0.10,0.10,0.000000000,1,1", "0.21,0.30,0.250000000,4,2", "0.90,0.90,1.000000000,2,1"],
@@ -298,12 +298,69 @@ test "--score-places applies to every region and window" with scenarios {
   )
 }
 
-test "blocks whose scores round to the same number keep their own rows" with scenarios {
+test "scores that are written alike are one score" with scenarios {
+  log: List<(Text, Text)> = [("a.csv", "0.121,0,1\n0.124,1,1\n")]
+  _ = expect_rows(log, ["0.12,0.12,0.500000000,2,2"], "--score-places 2")
+  _ = expect_rows(log, ["0.121,0.121,0.000000000,1,1", "0.124,0.124,1.000000000,1,1"])
   _ = expect_rows(
     [("a.csv", "0.104,1,2\n0.101,0,1\n0.14499999999999999,1,1\n")],
-    ["0.10,0.10,0.000000000,1,1", "0.10,0.15,1.000000000,3,2"],
+    ["0.10,0.10,0.666666667,3,2", "0.15,0.15,1.000000000,1,1"],
     "--score-places 2",
   )
+}
+
+test "with --score-places, the curve is the fit of the rounded scores" with scenarios {
+  _ = expect_rows(
+    [("a.csv", "0.101,0,1\n0.104,1,1\n0.196,1,1\n0.204,1,1\n")],
+    ["0.10,0.10,0.500000000,2,2", "0.20,0.20,1.000000000,2,2"],
+    "--score-places 2",
+  )
+  _ = expect_rows(
+    [("a.csv", "0.06,0,1\n0.14,1,3\n0.2,0.5,2\n0.9,1,1\n")],
+    ["0.1,0.2,0.666666667,6,3", "0.9,0.9,1.000000000,1,1"],
+    "--score-places 1",
+  )
+  _ = expect_rows(
+    [("a.csv", "-0.005,0,1\n-0.004,0,3\n0.004,1,1\n0.1449,0.4,1\n0.145,0.5,1\n0.154,1,1\n")],
+    [
+      "-0.01,-0.01,0.000000000,1,1",
+      "0.00,0.00,0.250000000,4,2",
+      "0.14,0.14,0.400000000,1,1",
+      "0.15,0.15,0.750000000,2,2",
+    ],
+    "--score-places 2",
+  )
+}
+
+test "scores that are written alike are one score in every region and window" with scenarios {
+  _ = expect_rows(
+    [
+      ("eu/2027-01-06.csv", "0.498,0,1\n"),
+      ("eu/2027-01-07.csv", "0.499,0.5,1\n"),
+      ("us/2027-01-07.csv", "outcome,score,weight\n1,0.503,2\n"),
+    ],
+    [
+      ",,,0.50,0.50,0.625000000,4,3",
+      ",1,2027-01-07,0.50,0.50,0.833333333,3,2",
+      "eu,,,0.50,0.50,0.250000000,2,2",
+      "eu,1,2027-01-07,0.50,0.50,0.500000000,1,1",
+      "us,,,0.50,0.50,1.000000000,2,1",
+      "us,1,2027-01-07,0.50,0.50,1.000000000,2,1",
+    ],
+    "--by-region --days 1 --score-places 2",
+  )
+}
+
+test "cutting one of two scores that are written alike leaves the other" with scenarios {
+  scenarios.run(main, autostart: false, () => {
+    write_file("logs/a.csv", "0.121,0,1\n0.124,1,1\n")
+    _program = start_command("logs curve --score-places 2")
+    wait(1s)
+    expect read_file("curve") == "{header}0.12,0.12,0.500000000,2,2\n"
+    in_tree(top => top.open_to_write("a.csv").resize(10))
+    wait(1s)
+    expect read_file("curve") == "{header}0.12,0.12,0.000000000,1,1\n"
+  })
 }
 
 test "a running program keeps to --score-places as logs change" with scenarios {
@@ -332,6 +389,15 @@ test "--help lists --score-places" with scenarios {
   with_logs(() => {
     expect run_command("--help").stdout.contains("--score-places N")
   })
+}
+
+test "the largest weights give exact rates, even if they differ by a hair" with scenarios {
+  log = "0.1,1,999999999.999999999\n0.1,0,1000000000\n0.2,1,1000000000\n0.2,0,1000000000\n"
+    + "0.3,0.5,1000000000\n"
+  _ = expect_rows(
+    [("a.csv", log)],
+    ["0.1,0.1,0.500000000,1999999999.999999999,2", "0.2,0.3,0.500000000,3000000000,3"],
+  )
 }
 
 test "--once names each log whose last line has no newline, and succeeds" with scenarios {
