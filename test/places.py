@@ -1,12 +1,14 @@
 #!/usr/bin/env python3
 """Checks the built program, $PROGRAM, with each --score-places against Python's rounding of the
-curve that it writes without the option. It starts in an empty folder."""
+scores that it writes without the option. It starts in an empty folder."""
 import decimal
+import itertools
 import math
 import os
 import random
 import subprocess
 import sys
+from fractions import Fraction
 from pathlib import Path
 
 PROGRAM = os.environ["PROGRAM"]
@@ -48,9 +50,12 @@ def main():
     assert [float(row[0]) for row in plain_rows] == scores
     for places in range(10):
         first, *rows = once("--score-places", str(places))
-        assert first == header and len(rows) == len(plain_rows)
-        for row, (low, high, *rest) in zip(rows, plain_rows):
-            assert row == [rounded(low, places), rounded(high, places), *rest], (places, low, row)
+        groups = itertools.groupby(plain_rows, lambda row: rounded(row[0], places))
+        rates = [(score, [Fraction(row[2]) for row in group]) for score, group in groups]
+        assert first == header and len(rows) == len(rates)
+        for row, (score, each) in zip(rows, rates):
+            rate, count = round(sum(each) / len(each), 9), str(len(each))
+            assert row == [score, score, f"{float(rate):.9f}", count, count], (places, row)
 
 
 main()

@@ -2,7 +2,7 @@
 // writer's own account of the tree. It shares no code with what places or fits the points.
 import file_details
 import system { Disks, FakeDisk, FakeLog }
-import /src/fit/model { Sample }
+import /src/fit/model { Halves, Sample, SmallScore }
 import /src/fit/points { Score, value_of }
 
 with Fs, Disk, Disks, FileInfo, FileControl = FakeDisk.new(), Log = FakeLog.new()
@@ -35,10 +35,21 @@ type Edit =
   | remove(Name)
   | move_folder(is_from_eu: Bool)
 
-type Writer { files: List<List<Sample>> = [], file_at: Map<Name, Size> = Map() }
+type Writer {
+  score_places: Places?,
+  files: List<List<Sample>> = [],
+  file_at: Map<Name, Size> = Map(),
+}
 
-fn as_lines(samples: [Sample]) -> Text {
-  samples.map(sample => "{sample.score},{F64(sample.halves) / 2.0},{sample.weight}\n").join("")
+// If scores will be rounded, each is logged up to 0.4 of the last place away from its sample's.
+fn Writer.logged_score(self, sample: Sample) -> F64 {
+  count = @score_places else return F64(sample.score)
+  tenths = 3 * sample.halves + sample.weight - 5
+  F64.from_decimal(sample.score * 10.pow(count + 1) + tenths, -count - 1)
+}
+
+fn Writer.as_lines(self, samples: [Sample]) -> Text {
+  samples.map(it => "{@logged_score(it)},{F64(it.halves) / 2.0},{it.weight}\n").join("")
 }
 
 // Returns the paths that have an event.
@@ -48,7 +59,7 @@ fn Writer.apply(edit self, change: Edit) -> List<Text> {
   match change {
     :append(name, samples) => {
       file = @file_at.get(name) else return @apply(:replace(name, samples))
-      top.open_to_write(name.path()).add(as_lines(samples))
+      top.open_to_write(name.path()).add(@as_lines(samples))
       @files[file].extend(samples)
       [name.path()]
     }
@@ -58,7 +69,7 @@ fn Writer.apply(edit self, change: Edit) -> List<Text> {
       [name.path()]
     }
     :replace(name, samples) => {
-      top.save(name.path(), as_lines(samples))
+      top.save(name.path(), @as_lines(samples))
       @files.push(samples)
       @file_at[name] = @files.size - 1
       [name.path()]
@@ -107,13 +118,13 @@ fn Writer.last_day(self) -> Day {
   days.max_by(day => Int(day)) else :undated
 }
 
-// A sample's score is a whole number, so it needs no rounding.
+// A sample's score is the whole number that its logged score rounds to.
 fn as_shown(score: Score, score_places: Places?) -> Text {
   value_of(score).to_fixed(score_places else 0)
 }
 
 // The totals are so small that a float rounds each rate as exact arithmetic does.
-fn Writer.rows(self, region: Region, days: Int?, score_places: Places?) -> List<Text> {
+fn Writer.rows(self, region: Region, days: Int?) -> List<Text> {
   last_day = @last_day()
   window = match days {
     some(count) => "{count},{last_day.text}"
@@ -129,18 +140,18 @@ fn Writer.rows(self, region: Region, days: Int?, score_places: Places?) -> List<
 
   model.fit(members.keys().flat_map(file => @files[file])).map(block => {
     rate = F64(block.tally.hits) / F64(block.tally.weight) / 1e9
-    (low, high) = (as_shown(block.low, score_places), as_shown(block.high, score_places))
+    (low, high) = (as_shown(block.low, @score_places), as_shown(block.high, @score_places))
     "{region.folder},{window},{low},{high},{rate.to_fixed(9)},"
       + "{block.tally.weight / 1_000_000_000},{block.tally.points}"
   })
 }
 
-fn Writer.all_rows(self, plan: Plan, score_places: Places?) -> List<Text> {
+fn Writer.all_rows(self, plan: Plan) -> List<Text> {
   var rows = List<Text>()
   for region in Region.all {
     if region is not :top and not plan.by_region { continue }
-    rows.append(@rows(region, none, score_places))
-    for days in plan.windows.keys().sorted() { rows.append(@rows(region, days, score_places)) }
+    rows.append(@rows(region, none))
+    for days in plan.windows.keys().sorted() { rows.append(@rows(region, days)) }
   }
 
   rows
@@ -169,14 +180,14 @@ test "after any changes, each curve is the textbook fit of the files that belong
   io.make_folders("logs")
   plan = every_kind_of_plan()[each(0..3)]
   tree = Tree { top: "logs", suffixes: [".csv"] }
-  var writer = Writer {}
+  var writer = Writer { score_places }
   var calibration = Calibration.new(tree, "curve", plan, score_places)
   var plain = Calibration.new(tree, "plain", Plan {}, score_places)
   for (first, second) in bursts {
     var paths = writer.apply(first)
     if second is some(change) { paths.append(writer.apply(change)) }
     rows = saved_rows(edit calibration, paths)
-    expect rows == writer.all_rows(plan, score_places)
+    expect rows == writer.all_rows(plan)
     expect rows.filter_map(row => copy try row.strip_prefix(",,,")) == saved_rows(edit plain, paths)
 
     dated =
@@ -184,4 +195,37 @@ test "after any changes, each curve is the textbook fit of the files that belong
     expect calibration.ledger.undated_count()
       == Set.of(writer.file_at.values()).difference(Set.of(dated)).size
   }
+}
+
+fn number_in(row: Str, field: Int) -> F64 {
+  row.split(',').get(field)?.to_float() else panic("a row's fields are numbers")
+}
+
+// The scores are close together, at any size, so that many are written alike.
+test "in a curve as it's written, every point's score falls in exactly one row" (
+  lines: List<(SmallScore, Halves)>,
+  start: Int,
+  dropped_digits: Halves,
+  count: Places,
+) {
+  scores = lines.map(((step, _)) => {
+    F64.from_decimal(start / 100 + 3 * step, -count - dropped_digits)
+  })
+
+  var log = ""
+  for at, line in lines { log.add("{scores[at]},{F64(line.1) / 2.0},1\n") }
+  io.Folder.open_or_create("logs").save("a.csv", log)
+  var calibration =
+    Calibration.new(Tree { top: "logs", suffixes: [".csv"] }, "curve", Plan {}, count)
+  rows = saved_rows(edit calibration, [""])
+
+  var counts = List.filled(rows.size, 0)
+  for score in scores {
+    written = number_in(places.with_places(score, count), 0)
+    matches = rows.filter(row => number_in(row, 0) <= written <= number_in(row, 1))
+    expect matches.size == 1
+    counts[rows.find(matches[0]) else never] += 1
+  }
+
+  expect counts.map(it => F64(it)) == rows.map(row => number_in(row, 4))
 }
