@@ -1,10 +1,7 @@
 # Notes
 
 ## Open questions
-- **Should rows that `--score-places` makes look alike be merged?** The ticket only changes how a
-  score is written, so they aren't. At two places, blocks at 0.101 and 0.104 are two rows that both
-  show `0.10`, each with its own rate, and a lookup of 0.10 finds both. Rounding the scores before
-  the fit would give each one rate, but would change the rates, weights and counts too.
+None.
 
 ## Rules that must always hold
 1. The fitted rate never goes down as the score goes up.
@@ -26,6 +23,7 @@
 11. The whole tree's curve of all history is the same with `--by-region` and `--days` as without.
 12. The program has no access outside LOGS, except to CURVE.
 13. With `--score-places N`, every score in the curve's file has exactly N places.
+14. In each curve as it's written, every point's score falls in exactly one row.
 
 ## Other rules
 - A log name's region is the first folder of its path below LOGS, and its day is the last real date

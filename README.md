@@ -30,7 +30,7 @@ Cut the log to its first two lines, and 0.2 gets a block of its own, with a rate
 |-|-|
 | `--by-region` | Adds curves for each region. |
 | `--days N` | Adds a window of the last N days, from 1 to 3660, for the whole tree and, with `--by-region`, for each region. It can be repeated. |
-| `--score-places N` | Writes `min_score` and `max_score` with exactly N decimal places, from 0 to 9, in every curve. |
+| `--score-places N` | Rounds the scores to N decimal places, from 0 to 9, before every curve's fit, and writes them with exactly N. |
 | `--suffix SUFFIX` | Says how a log's name ends, in place of `.csv` and `.log`. It can be repeated. |
 | `--rescan-every 10m` | Sets how often the whole tree is checked for changes that had no event, such as another machine's writes over NFS. Lost events cause a rescan at once. |
 | `--once` | Writes the curve and exits. It warns of each log whose last line has no newline. |
@@ -104,9 +104,8 @@ and a tie goes away from zero, as in a spreadsheet:
 | `1e-7` | `0.00` | `0` |
 | `1e+21` | `1000000000000000000000.00` | `1000000000000000000000` |
 
-The fit still goes by the full scores, so the rows and their other fields stay the same. **Several
-rows can therefore show the same score,** each with its own rate, from the lowest rate up. On 10
-million scores from 0 to 1, 573 rows shared the 101 scores that two places can show.
+Scores that are written alike are one score, and each curve is the fit of the rounded scores. So a
+score has just one rate: at two places, `0.121,0,1` and `0.124,1,1` give `0.12,0.12,0.500000000,2,2`.
 
 ## What's proved
 The proofs cover what the program does with the logs that it looks at. That it notices every change,
@@ -125,7 +124,8 @@ Each curve's fit, after any additions and withdrawals:
 
 Reading the logs:
 - A log's points are just those of its finished lines, each read in the column order of the nearest
-  header above it, however the bytes were cut into appends.
+  header above it, however the bytes were cut into appends. Every log is read with the same
+  `--score-places`.
 - Just after a log is read, the program holds the points that are in it and no others, whatever it
   held before. That's if the file holds still meanwhile, and a rewrite doesn't happen to have the
   same 64-bit checksum as what it replaced.
@@ -169,9 +169,11 @@ a negative count or weight, is checked on every change, and the program stops if
   out, listing and opening logs, leaving alone the names outside a path that's looked at, and telling
   whether the curve's path leads into the tree.
 - **The formats:** parsing one line or header, ordering scores, and the curves' text and order.
-- **Which number a score is rounded to,** its sign, and that rounding keeps scores in order. Only the
-  step that drops digits from a whole number is proved to give the nearest. The built program is
-  compared with Python's decimals, on ties and on scores of every size.
+- **Which number a score is rounded to,** its sign, that rounding keeps scores in order, and that the
+  scores which are written alike are one score in the fit. Only the step that drops digits from a
+  whole number is proved to give the nearest. The built program is compared with Python's decimals,
+  on ties and on scores of every size.
+- **That weights of any allowed size take about as long.**
 - **What a name says:** finding its region and its day, comparing days, where a window begins, and
   the count of undated logs.
 - **That an append or a move of the windows is cheap:** it reads no other log and lists no folder, and
@@ -184,7 +186,7 @@ disk call in turn, simulate faults as the loop runs, and overflow the real kerne
 ## Layout
 | Folder | What it has |
 |-|-|
-| src/fit | Points, exact totals, pooling, the tree that keeps the fit incremental, and batches of changes to each fit |
+| src/fit | Points, rounding scores, exact totals, pooling, the tree that keeps the fit incremental, and batches of changes to each fit |
 | src/logs | The format of a line, which files are logs, their names, what each has contributed, and to which curves |
 | src/watch | The loop that waits for changes, and the curve's file |
 | slow | A test of a tree of 80,000 logs, which takes a minute: `slow/many_files.py tmp/calibrate` |

@@ -5,11 +5,11 @@
 import cli
 import io
 import logging
+import ./fit/places { Places }
 import ./fit/scopes { Days }
 import ./logs/listing { Tree }
 import ./logs/plan { Plan }
 import ./watch/calibration { Calibration }
-import ./watch/places { Places }
 import ./watch/watcher
 
 // Saving the curve is the only way in which any file is changed.
@@ -21,7 +21,7 @@ data Options {
   curve: cli.File,               // the CSV file to write, outside that folder
   by_region: Bool,               // add curves for each folder directly under LOGS
   days: List<Days>,              // add curves of the last N days, by the dates in the logs' paths
-  score_places: Places?,         // write min_score and max_score with exactly N decimal places
+  score_places: Places?,         // round the scores to N decimal places, and write exactly N
   suffixes: List<Text>,          // how a log's name ends, in place of .csv and .log
   rescan_every: Interval = 10m,  // how often to look for changes that had no event
   once: Bool,                    // write the curve and exit
@@ -65,8 +65,13 @@ fn run(options: Options) -> u8 {
     return cli.report(cli.invalid("calibrate", "CURVE has to be outside LOGS"))
   }
 
-  plan = Plan { by_region: options.by_region, windows: Set.of(options.days) }
-  calibration = Calibration.new(tree, output, plan, options.score_places)
+  plan = Plan {
+    by_region: options.by_region,
+    windows: Set.of(options.days),
+    score_places: options.score_places,
+  }
+
+  calibration = Calibration.new(tree, output, plan)
   if options.once { return run_once(calibration) }
 
   // A signal needs no handler, since the curve is replaced in one step and nothing else is saved.

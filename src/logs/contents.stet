@@ -1,5 +1,6 @@
 // What has been read of one log so far.
 import xxh
+import /src/fit/places { Places }
 import /src/fit/points { Point }
 import ./lines { Line, Order, Problem }
 
@@ -9,6 +10,8 @@ part proofs/contents
 const max_line_bytes = 65_536
 
 internal type Contents {
+  // What each score is rounded to as it's read.
+  internal readonly score_places: Places?,
   internal readonly points: List<Point> = [],
   internal readonly size: Size = 0,
   internal readonly malformed_count: Size = 0,
@@ -20,31 +23,37 @@ internal type Contents {
   // All that has been read.
   internal readonly bytes: ProofOnly<List<u8>> = proof_only([]),
 }
-  claim @size == @bytes.size and @points == points_in(@bytes) and @order == order_after(@bytes)
+  claim @size == @bytes.size
+    and @points == points_in(@bytes, @score_places)
+    and @order == order_after(@bytes, @score_places)
   claim holds_line(@unfinished, last_line(@bytes))
   claim has_hashed(@hash, @bytes)
 
 internal data Malformed { line_number: Size, problem: Problem }
 
 // The points of a log that holds `bytes`. A line counts at its newline.
-internal spec fn points_in(bytes: [u8]) -> [Point] {
+internal spec fn points_in(bytes: [u8], score_places: Places?) -> [Point] {
   last = bytes.last() else return []
   before = bytes[..bytes.size - 1]
-  if last == '\n' and reading_of(last_line(before), order_after(before)) is :point(point) {
-    points_in(before) + [point]
+  if last == '\n'
+      and reading_of(last_line(before), order_after(before, score_places), score_places)
+        is :point(point) {
+    points_in(before, score_places) + [point]
   } else {
-    points_in(before)
+    points_in(before, score_places)
   }
 }
 
 // The order that the last finished header in `bytes` gives.
-spec fn order_after(bytes: [u8]) -> Order {
+spec fn order_after(bytes: [u8], score_places: Places?) -> Order {
   last = bytes.last() else return lines.usual_order
   before = bytes[..bytes.size - 1]
-  if last == '\n' and reading_of(last_line(before), order_after(before)) is :header(order) {
+  if last == '\n'
+      and reading_of(last_line(before), order_after(before, score_places), score_places)
+        is :header(order) {
     order
   } else {
-    order_after(before)
+    order_after(before, score_places)
   }
 }
 
@@ -55,8 +64,12 @@ spec fn last_line(bytes: [u8]) -> [u8] {
 }
 
 // A malformed line has no more effect than a blank one.
-spec fn reading_of(line: [u8], order: Order) -> Line {
-  if line.size <= 64 * 1024 and lines.parse(line, order) returns parsed { parsed } else { :blank }
+spec fn reading_of(line: [u8], order: Order, score_places: Places?) -> Line {
+  if line.size <= 64 * 1024 and lines.parse(line, order, score_places) returns parsed {
+    parsed
+  } else {
+    :blank
+  }
 }
 
 spec fn holds_line(unfinished: List<u8>?, line: [u8]) -> Bool {
@@ -71,10 +84,10 @@ internal spec fn has_hashed(hash: xxh.Xxh64, bytes: [u8]) -> Bool {
   hash.is_after_add(xxh.Xxh64.new(), bytes)
 }
 
-internal fn Contents.new() -> Contents {
-  claim result.bytes.size == 0
+internal fn Contents.new(score_places: Places?) -> Contents {
+  claim result.bytes.size == 0 and result.score_places == score_places
 
-  Contents {}
+  Contents { score_places }
 }
 
 // Returns the XXH64 hash of the `size` bytes that have been read.
@@ -100,13 +113,14 @@ internal fn Contents.add(edit self, bytes: [u8], on_malformed: fn(Malformed)) {
   spec var done = @bytes
   while rest.find('\n') is some(end) {
     invariant done + rest == old @bytes + bytes
-    invariant @points == points_in(done) and @order == order_after(done)
+    invariant @points == points_in(done, @score_places)
+      and @order == order_after(done, @score_places)
     invariant holds_line(@unfinished, last_line(done))
 
-    proof line_ends(done, rest[..end])
+    proof line_ends(done, rest[..end], @score_places)
     extend_line(edit @unfinished, rest[..end])
     @line_count += 1
-    line = finish_line(edit @unfinished, @order) catch problem {
+    line = finish_line(edit @unfinished, @order, @score_places) catch problem {
       @malformed_count += 1
       on_malformed(Malformed { line_number: @line_count, problem })
       :blank
@@ -122,7 +136,7 @@ internal fn Contents.add(edit self, bytes: [u8], on_malformed: fn(Malformed)) {
     rest = rest[end + 1..]
   }
 
-  proof line_goes_on(done, rest)
+  proof line_goes_on(done, rest, @score_places)
   extend_line(edit @unfinished, rest)
   @bytes = proof_only(@bytes + bytes)
 }
@@ -132,13 +146,13 @@ fn extend_line(edit unfinished: List<u8>?, bytes: [u8]) {
   if line.size + bytes.size <= max_line_bytes { line.extend(bytes) } else { unfinished = none }
 }
 
-fn finish_line(edit unfinished: List<u8>?, order: Order) -> Line {
+fn finish_line(edit unfinished: List<u8>?, order: Order, score_places: Places?) -> Line {
   edit line = unfinished else {
     unfinished = List<u8>()
     fail Problem.too_long
   }
 
-  parsed = lines.parse(line, order) catch problem {
+  parsed = lines.parse(line, order, score_places) catch problem {
     line.clear()
     fail problem
   }

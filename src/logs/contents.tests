@@ -1,7 +1,7 @@
 import /src/fit/model { Sample }
 
 fn read_pieces(pieces: [List<u8>]) -> (Contents, List<Malformed>) {
-  var contents = Contents.new(), malformed = List<Malformed>()
+  var contents = Contents.new(none), malformed = List<Malformed>()
   for piece in pieces { contents.add(piece, line => malformed.push(line)) }
   (contents, malformed)
 }

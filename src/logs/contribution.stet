@@ -1,5 +1,6 @@
 // What has been read of one log, and which fits have its points.
 import /src/fit/feeds { Feeds }
+import /src/fit/places { Places }
 import /src/fit/scopes { Scope, everything }
 import /src/fit/tallies { Measure, point_total }
 import ./contents { Contents, Malformed }
@@ -7,7 +8,7 @@ import ./contents { Contents, Malformed }
 const no_scopes: Set<Scope> = Set()
 
 internal type Contribution {
-  internal readonly contents: Contents = Contents.new(),
+  internal readonly contents: Contents,
   // It's boxed so that a program that keeps one curve pays just a pointer for each log.
   placed_in: Box<Set<Scope>>? = none,
 }
@@ -27,10 +28,10 @@ internal spec fn Contribution.total(self, scope: Scope, measure: Measure) -> Int
   if @is_in(scope) { point_total(@contents.points, measure) } else { 0 }
 }
 
-internal fn Contribution.new() -> Contribution {
+internal fn Contribution.new(score_places: Places?) -> Contribution {
   claim result.contents.bytes.size == 0 and result.scopes().is_empty()
 
-  Contribution {}
+  Contribution { contents: Contents.new(score_places) }
 }
 
 // Takes the file's next bytes, and feeds their points to each of its fits.

@@ -40,6 +40,7 @@ pub type Ledger {
 }
   // A log's points go with its last name.
   claim every id, _ in @logs { @names.has_file(id) }
+  claim every _, log in @logs { log.contents.score_places == @plan.score_places }
   claim @plan.has_one_curve() or every id, log in @logs {
     @unplaced.has(id) or is_placed(log, @names.names_of(id), @plan, @newest?.day)
   }
@@ -259,6 +260,7 @@ fn Ledger.update_names(edit self, paths: [Text], found: Found, edit feeds: Feeds
     }
 
     invariant every each in replaced { found.logs.get(each.name) == each.id }
+    invariant every each in replaced { each.log.contents.score_places == @plan.score_places }
 
     if found.logs.get(name) == id { continue }
     due.add(id)
@@ -280,6 +282,7 @@ fn Ledger.update_names(edit self, paths: [Text], found: Found, edit feeds: Feeds
     }
 
     invariant every other in replaced { found.logs.get(other.name) == other.id }
+    invariant every other in replaced { other.log.contents.score_places == @plan.score_places }
     invariant every other: Text {
       if is_among(other, paths) and @names.file_of(other) is some(file) {
         found.logs.get(other) == file
@@ -331,6 +334,7 @@ fn Ledger.remove_name(edit self, name: Str, id: FileId) -> Contribution? {
 fn Ledger.pass_on(edit self, take replaced: Replaced, edit feeds: Feeds) {
   proved require @names.file_of(replaced.name) is none
     or @names.file_of(replaced.name) == replaced.id
+  proved require replaced.log.contents.score_places == @plan.score_places
 
   Replaced { name, id, log } = take replaced
   @add_name(name, id)
@@ -420,7 +424,8 @@ fn Ledger.follow(edit self, id: FileId, name: Str, file: io.File, edit feeds: Fe
   // it held before. The exception is a rewrite that has the same checksum.
   claim every bytes: List<u8> {
     if succeeds and io.holds(file.name, bytes) and not (old self).is_fooled_by(id, bytes) {
-      @logs.get(id) is some(log) and log.contents.points == contents.points_in(bytes)
+      @logs.get(id) is some(log)
+        and log.contents.points == contents.points_in(bytes, @plan.score_places)
     }
   }
 
@@ -428,7 +433,7 @@ fn Ledger.follow(edit self, id: FileId, name: Str, file: io.File, edit feeds: Fe
     @withdraw(id, name, reason, edit feeds)
   }
 
-  var log = @logs.swap_remove(id) else Contribution.new()
+  var log = @logs.swap_remove(id) else Contribution.new(@plan.score_places)
   read_rest(file, name, edit log, edit feeds) catch e {
     @remember(id, log)  // The fits have been given what was read before the failure.
     fail e
@@ -439,6 +444,7 @@ fn Ledger.follow(edit self, id: FileId, name: Str, file: io.File, edit feeds: Fe
 
 fn Ledger.remember(edit self, id: FileId, take log: Contribution) {
   proved require @names.has_file(id) and not @logs.has(id)
+  proved require log.contents.score_places == @plan.score_places
   claim is_same_but_for(id, old self, self)
   claim @logs.get(id) is some(kept) and identical(kept, old log)
   claim every scope: Scope, measure: Measure {

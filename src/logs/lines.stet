@@ -1,4 +1,5 @@
 // The format of one line of a log: a score, an outcome and a weight, or a header that names them.
+import /src/fit/places { Places }
 import /src/fit/points { Exact, Outcome, Point, Weight }
 
 internal table Problem | message: LogLine {
@@ -24,7 +25,7 @@ internal type Line = blank | header(Order) | point(Point)
 const byte_order_mark: [u8] = [0xef, 0xbb, 0xbf]
 
 // A header and its byte-order mark may come anywhere, as they do when exports are joined.
-internal fn parse(line: [u8], order: Order) -> Line {
+internal fn parse(line: [u8], order: Order, score_places: Places?) -> Line {
   bytes = (line.strip_prefix(byte_order_mark) else line).trim()
   if bytes.is_empty() or bytes.starts_with("#") { return :blank }
   text = bytes.utf8() else fail Problem.not_utf8
@@ -32,8 +33,13 @@ internal fn parse(line: [u8], order: Order) -> Line {
   score = fields[order.score].to_float()
     else return :header(parse_header(fields) else fail Problem.bad_score)
 
+  fitted = match score_places {
+    some(count) => places.rounded(score, count) else fail Problem.bad_score
+    none => score
+  }
+
   :point(Point {
-    score: points.score_of(score),
+    score: points.score_of(fitted),
     outcome: parse_outcome(fields[order.outcome]) else fail Problem.bad_outcome,
     weight: parse_weight(fields[order.weight]) else fail Problem.bad_weight,
   })

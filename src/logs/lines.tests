@@ -2,7 +2,7 @@ fn point(score: F64, outcome: Outcome, weight: Weight) -> Line {
   :point(Point { score: points.score_of(score), outcome, weight })
 }
 
-fn parse_usual(line: [u8]) -> Line { parse(line, usual_order) }
+fn parse_usual(line: [u8]) -> Line { parse(line, usual_order, none) }
 
 test "fields are separated by commas, spaces or tabs" {
   line = each("0.25,1,2.5", " 0.25 , 1.0 , 2.5\r", "0.25 1  2.5", "25e-2\t1\t2.5")
@@ -23,8 +23,9 @@ test "blank lines and comments hold nothing" {
 }
 
 test "a header says where each value is, whatever the order was" (before: Order) {
-  expect parse(each("score,outcome,weight", "Score Outcome Weight"), before) == :header(usual_order)
-  expect parse(`weight, "SCORE" ,outcome`, before)
+  expect parse(each("score,outcome,weight", "Score Outcome Weight"), before, none)
+    == :header(usual_order)
+  expect parse(`weight, "SCORE" ,outcome`, before, none)
     == :header(Order { score: 1, outcome: 2, weight: 0 })
 }
 
@@ -55,5 +56,5 @@ test "a point that's written out reads back" (score: i32, outcome: Outcome, weig
 }
 
 test "no bytes make the parser panic" (line: List<u8>, order: Order) {
-  _ = parse(line, order) catch _ { :blank }
+  _ = parse(line, order, none) catch _ { :blank }
 }

@@ -2,10 +2,12 @@
 pub module
 
 import time { Date }
+import /src/fit/places { Places }
 import /src/fit/scopes { Days, Scope, everything }
 import ./days { day_of, is_in_window }
 
-pub data Plan { by_region: Bool = false, windows: Set<Days> = Set() }
+// With `score_places`, the curves are of the scores as they're written.
+pub data Plan { by_region: Bool = false, windows: Set<Days> = Set(), score_places: Places? = none }
 
 pub fn Plan.has_windows(self) -> Bool { not @windows.is_empty() }
 

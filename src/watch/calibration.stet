@@ -12,13 +12,11 @@ import /src/logs/ledger { Ledger }
 import /src/logs/listing { Tree }
 import /src/logs/plan { Plan }
 import ./curve
-import ./places { Places }
 
 pub type Calibration {
   ledger: Ledger,
   fits: Fits = Map(),
   output: Path,
-  score_places: Places?,
   is_published: Bool = false,
   last_saved: ProofOnly<(Fits, Date?)> = proof_only((Map(), none)),
 }
@@ -31,13 +29,8 @@ pub type Calibration {
   // A save is skipped only if the fits and the last day are the same as at the last one.
   claim if @is_published { identical(@last_saved, (@fits, @ledger.last_day())) }
 
-pub fn Calibration.new(
-  take tree: Tree,
-  output: Path,
-  take plan: Plan = Plan {},
-  score_places: Places? = none,
-) -> Calibration {
-  Calibration { ledger: Ledger.new(tree, plan), output, score_places }
+pub fn Calibration.new(take tree: Tree, output: Path, take plan: Plan = Plan {}) -> Calibration {
+  Calibration { ledger: Ledger.new(tree, plan), output }
 }
 
 pub fn Calibration.unreadable_paths(self) -> List<Text> { @ledger.unreadable_paths() }
@@ -81,8 +74,7 @@ pub fn Calibration.publish(edit self) {
   claim never uses files except [files.read, io.save]
   claim before io.save(path, text, _) {
     path == old @output
-      and text
-        == curve.render(old @ledger.plan, old @fits, (old @ledger).last_day(), old @score_places)
+      and text == curve.render(old @ledger.plan, old @fits, (old @ledger).last_day())
   }
 
   // A link may change at any time, so each save has its own check that it can't replace a log.
@@ -93,7 +85,7 @@ pub fn Calibration.publish(edit self) {
 
   if @is_published { return }
   if @ledger.tree.contains(@output) { fail error.other("CURVE has to be outside LOGS") }
-  io.save(@output, curve.render(@ledger.plan, @fits, @ledger.last_day(), @score_places))
+  io.save(@output, curve.render(@ledger.plan, @fits, @ledger.last_day()))
   @is_published = true
   @last_saved = proof_only((@fits, @ledger.last_day()))
 }

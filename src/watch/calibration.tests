@@ -3,6 +3,7 @@
 import file_details
 import system { Disks, FakeDisk, FakeLog }
 import /src/fit/model { Halves, Sample, SmallScore }
+import /src/fit/places { Places }
 import /src/fit/points { Score, value_of }
 
 with Fs, Disk, Disks, FileInfo, FileControl = FakeDisk.new(), Log = FakeLog.new()
@@ -178,11 +179,11 @@ test "after any changes, each curve is the textbook fit of the files that belong
   score_places: Places?,
 ) {
   io.make_folders("logs")
-  plan = every_kind_of_plan()[each(0..3)]
+  plan = Plan { ..every_kind_of_plan()[each(0..3)], score_places }
   tree = Tree { top: "logs", suffixes: [".csv"] }
   var writer = Writer { score_places }
-  var calibration = Calibration.new(tree, "curve", plan, score_places)
-  var plain = Calibration.new(tree, "plain", Plan {}, score_places)
+  var calibration = Calibration.new(tree, "curve", plan)
+  var plain = Calibration.new(tree, "plain", Plan { score_places })
   for (first, second) in bursts {
     var paths = writer.apply(first)
     if second is some(change) { paths.append(writer.apply(change)) }
@@ -216,7 +217,7 @@ test "in a curve as it's written, every point's score falls in exactly one row" 
   for at, line in lines { log.add("{scores[at]},{F64(line.1) / 2.0},1\n") }
   io.Folder.open_or_create("logs").save("a.csv", log)
   var calibration =
-    Calibration.new(Tree { top: "logs", suffixes: [".csv"] }, "curve", Plan {}, count)
+    Calibration.new(Tree { top: "logs", suffixes: [".csv"] }, "curve", Plan { score_places: count })
   rows = saved_rows(edit calibration, [""])
 
   var counts = List.filled(rows.size, 0)

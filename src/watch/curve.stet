@@ -3,17 +3,17 @@ import system
 import time { Date }
 import /src/fit/blocks { Block }
 import /src/fit/feeds { Fits }
+import /src/fit/places { Places, has_places, with_places }
 import /src/fit/points { Exact, value_of }
 import /src/fit/scopes { Scope }
 import /src/fit/tallies { Tally }
 import /src/logs/plan { Plan }
-import ./places { Places, has_places, with_places }
 
 const needs_quotes = ascii_set(",\"\r\n")
 const billion = 1_000_000_000
 
 // It returns bytes, since a region's name needn't be UTF-8.
-internal fn render(plan: Plan, fits: Fits, last_day: Date?, score_places: Places?) -> List<u8> {
+internal fn render(plan: Plan, fits: Fits, last_day: Date?) -> List<u8> {
   var file = List<u8>()
   if not plan.has_one_curve() { file.extend("region,days,last_day,") }
   file.extend("min_score,max_score,rate,weight,points\n")
@@ -21,7 +21,7 @@ internal fn render(plan: Plan, fits: Fits, last_day: Date?, score_places: Places
     start: List<u8> = if plan.has_one_curve() { [] } else { label(scope, last_day) }
     for block in fits[scope].blocks() {
       file.extend(start)
-      file.extend(row(block, score_places))
+      file.extend(row(block, plan.score_places))
     }
   }
 

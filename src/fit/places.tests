@@ -37,16 +37,34 @@ fn on_paper(score: F64, places: Places) -> Text {
   digits.utf8_lossy()
 }
 
+// The fit's score has to be written as the log's would be, and to be the only one that is.
+fn expect_as_on_paper(score: F64, places: Places) {
+  written = on_paper(score, places)
+  expect with_places(score, places) == written
+  fitted = rounded(score, places) else panic("it's finite")
+  expect with_places(fitted, places) == written and fitted == written.to_float()
+}
+
 test "any score is rounded as on paper" (score: F64, places: Places) {
   if not score.is_finite() { return }  // A log can't hold any other.
-  expect with_places(score, places) == on_paper(score, places)
+  expect_as_on_paper(score, places)
 }
 
 // Few floats are near a tie, so these tests make their own.
 test "a tie and the floats beside it are rounded as on paper" (below: i32, places: Places) {
   tie = F64.from_decimal(10 * Int(below) + 5, -places - 1)
   for score in [tie.nextafter(-F64.infinity()), tie, tie.nextafter(F64.infinity())] {
-    expect with_places(score, places) == on_paper(score, places)
+    expect_as_on_paper(score, places)
+  }
+}
+
+test "so is a score whose floats are about as far apart as its last place" (
+  mantissa: u64,
+  places: Places,
+) {
+  digits = Int(mantissa % 100_000_000_000_000_000)
+  for extra in 0..=2 {
+    expect_as_on_paper(F64.from_decimal(digits, -places - extra), places)
   }
 }
 

@@ -1,10 +1,10 @@
-// Writes a score to a set number of decimal places.
+// Rounds and writes a score to a set number of decimal places.
 pub module
 
 pub type Places = Int where 0 <= it <= 9
 
 // Whether `text` is digits, with perhaps a minus sign, and then just `places` decimal places.
-internal spec fn has_places(text: [u8], places: Int) -> Bool {
+pub spec fn has_places(text: [u8], places: Int) -> Bool {
   start = if text.first() == '-' { 1 } else { 0 }
   point = if places == 0 { text.size } else { text.size - places - 1 }
   start < point <= text.size and every at in start..text.size {
@@ -12,9 +12,17 @@ internal spec fn has_places(text: [u8], places: Int) -> Bool {
   }
 }
 
+// Returns the number that `score` is written as, so that scores which are written alike are equal.
+// It's none if the score isn't finite.
+pub fn rounded(score: F64, places: Places) -> F64? {
+  (digits, exponent) = try score.decimal_digits()
+  if exponent >= -places { return score }
+  F64.from_decimal(digits.sign() * round_off(digits.abs(), -exponent - places), -places)
+}
+
 // It rounds the decimal that the score prints as. `to_fixed` goes by the float's exact value, which
 // for 0.145 is just below the tie, and for 1e23 isn't a 1 and zeros.
-internal fn with_places(score: F64, places: Places) -> Text {
+pub fn with_places(score: F64, places: Places) -> Text {
   claim has_places(result, places)
 
   (digits, exponent) = score.decimal_digits() else panic("a log's scores are finite")
