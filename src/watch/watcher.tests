@@ -440,6 +440,49 @@ test "a log that stays unreadable is left out, and the others are still followed
   })
 }
 
+const day_log = "0.1,0,1\n0.2,1,1\n0.3,0,3\n"
+
+fn expect_day_is_followed() {
+  expect curve_after(7s) == "0.1,0.1,0.000000000,1,1 0.2,0.3,0.250000000,4,2"
+  io.open_to_write("logs/eu/2027-01-07/a.csv").resize(16)
+  expect curve_after(100ms) == "0.1,0.1,0.000000000,1,1 0.2,0.2,1.000000000,1,1"
+}
+
+// Changes the disk as a writer that modes don't stop. A change that waits, as for a sync, lets the
+// program in too.
+fn as_root(change: fn() fails io.Error) {
+  Fs.ignores_modes = true
+  change() catch e { panic("{e}") }
+  Fs.ignores_modes = false
+}
+
+test "a folder that's made while its parent can't be read is followed once it can be" {
+  start_with_only("eu/empty.csv", "")
+  (mode, closed_for) = (each(0, 0o644), each(10ms, 1s, 12s))
+  while_watching(() => {
+    file_details.chmod("logs/eu", mode)
+    as_root(() => file_details.make_folder("logs/eu/2027-01-07", 0o755, durable: false))
+    _ = tasks.sleep(1ms)
+    as_root(() => io.save("logs/eu/2027-01-07/a.csv", day_log))
+    _ = tasks.sleep(closed_for)
+    file_details.chmod("logs/eu", 0o755)
+    expect_day_is_followed()
+  })
+}
+
+test "a folder that's put right before its parent is followed" {
+  start_with_only("eu/2027-01-07/a.csv", day_log)
+  file_details.chmod("logs/eu/2027-01-07", 0)
+  while_watching(() => {
+    file_details.chmod("logs/eu", 0)
+    _ = tasks.sleep(1s)
+    as_root(() => file_details.chmod("logs/eu/2027-01-07", 0o755))
+    _ = tasks.sleep(1s)
+    file_details.chmod("logs/eu", 0o755)
+    expect_day_is_followed()
+  })
+}
+
 test "a lost+found that can't be read holds nothing up" {
   io.make_folders("logs/lost+found")
   file_details.chmod("logs/lost+found", 0)
