@@ -454,6 +454,7 @@ fn as_root(change: fn() fails io.Error) {
   Fs.ignores_modes = true
   change() catch e { panic("{e}") }
   Fs.ignores_modes = false
+  _ = tasks.sleep(1ms)  // The program has to meet this change before the next one lets it in.
 }
 
 test "a folder that's made while its parent can't be read is followed once it can be" {
@@ -462,7 +463,6 @@ test "a folder that's made while its parent can't be read is followed once it ca
   while_watching(() => {
     file_details.chmod("logs/eu", mode)
     as_root(() => file_details.make_folder("logs/eu/2027-01-07", 0o755, durable: false))
-    _ = tasks.sleep(1ms)
     as_root(() => io.save("logs/eu/2027-01-07/a.csv", day_log))
     _ = tasks.sleep(closed_for)
     file_details.chmod("logs/eu", 0o755)
@@ -738,5 +738,77 @@ test "wherever the tree's path comes to lead, the curve follows what's there" (m
     io.append_lines("logs/c.csv", "9,1,1\n")
     with_append = curve_from_scratch()
     expect curve_after(100ms) == with_append
+  })
+}
+
+table Level | path: Text {
+  top       | ""
+  region    | "eu"
+  month     | "eu/01"
+  day       | "eu/01/07"
+}
+
+table Mode   | bits: Int {
+  open       | 0o755
+  closed     | 0
+  list_only  | 0o644
+  enter_only | 0o311
+}
+
+type Upset =
+  | set_mode(Level, Mode)
+  | make(Level)
+  | remove(Level)
+  | deny_unseen(Level)
+  | lose_events
+  | pause(tenths_of_a_second: u8)
+
+fn Level.folder(self) -> Path { Path.inside("logs", @path) else "logs" }
+
+fn make_upset(upset: Upset) {
+  match upset {
+    :set_mode(level, mode) => as_root(() => {
+      // A needless change would have an event, and that could hide a folder that was missed.
+      if file_details.metadata(level.folder(), false) is some(now) and now.mode != mode.bits {
+        file_details.chmod(level.folder(), mode.bits)
+      }
+    })
+    :make(level) => for step in Level.all[..Int(level) + 1] {
+      as_root(() => {
+        if not io.exists(step.folder()) {
+          file_details.make_folder(step.folder(), 0o755, durable: false)
+        }
+      })
+    }
+    :remove(level) => as_root(() => {
+      if level is not :top { io.remove_tree(level.folder(), durable: false) }
+    })
+    // A file server may refuse a folder, and later allow it, with no event.
+    :deny_unseen(level) => if level is not :top {
+      Fs.denied = ["logs/{level.path}"]
+      Watch.emit(-1, :events_lost, false, 0, [])
+      _ = tasks.sleep(1s)
+      Fs.denied = []
+    }
+    :lose_events => Watch.emit(-1, :events_lost, false, 0, [])
+    :pause(tenths) => { _ = tasks.sleep(100ms * Int(tenths)) }
+  }
+}
+
+test "whatever couldn't be read, and in whatever order it's put right, every folder is followed" (
+  upsets: List<Upset>,
+  first_opened: List<Level>,
+) {
+  closed = each(Level.all)
+  while_watching(() => {
+    for upset in [Upset.make(closed), :set_mode(closed, :closed)] { make_upset(upset) }
+    for upset in upsets + [Upset.make(:day)] { make_upset(upset) }
+    for level in first_opened + Level.all { make_upset(:set_mode(level, :open)) }
+    _ = tasks.sleep(10100ms)
+    for level in Level.all {
+      io.append_lines("{level.folder()}/c.csv", "9,1,1\n")
+      expected = curve_from_scratch()
+      expect curve_after(100ms) == expected
+    }
   })
 }
