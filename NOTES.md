@@ -24,6 +24,7 @@ None.
 12. The program has no access outside LOGS, except to CURVE.
 13. With `--score-places N`, every score in the curve's file has exactly N places.
 14. In each curve as it's written, every point's score falls in exactly one row.
+15. Every folder whose logs are in the curve is followed, or a warning says otherwise.
 
 ## Other rules
 - A log name's region is the first folder of its path below LOGS, and its day is the last real date
@@ -74,6 +75,8 @@ None.
 - A file that changes in any way but an append is logged as withdrawn whole, and is then read again.
 - A log or folder that can't be read is retried every 5 seconds. The curve waits for the first
   retry, and after that is written without it. `--once` writes no curve, and exits with 1.
+- When a folder that couldn't be read can be again, the tree is watched afresh and rescanned, with
+  `reason=access_returned`. So it is if a folder's mode or times change while a watch is being set up.
 - A tree that's missing at the start is an error. One that goes later counts as unreadable, so the
   curve is empty until it's back.
 - If LOGS comes to lead elsewhere, as when a link is repointed, it's rescanned within 5 seconds.

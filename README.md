@@ -158,7 +158,8 @@ The proofs don't rule out a crash. That no total overflows, and that a withdrawa
 a negative count or weight, is checked on every change, and the program stops if a check fails.
 
 ## What's only tested
-- **Which paths are looked at, and when:** watching every folder, following events, rescanning on
+- **Which paths are looked at, and when:** watching every folder, even after it or one above it
+  couldn't be read, following events, rescanning on
   time, retrying, noticing that LOGS leads to another folder, and keeping up with a writer that never
   pauses.
 - **When the curve is saved:** that it follows each change, that it waits up to 5 seconds for a log

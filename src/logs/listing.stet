@@ -44,7 +44,7 @@ internal fn is_within(name: Str, path: Str) -> Bool {
 
 // Whether `name` lies within any path that `is_listed`. It asks only about `name` and the folders
 // above it, so it takes no longer if a whole tree is listed.
-internal fn is_within_any(name: Str, is_listed: fn(Str) -> Bool) -> Bool {
+pub fn is_within_any(name: Str, is_listed: fn(Str) -> Bool) -> Bool {
   var path = name
   while not is_listed(path) {
     (folder, some(_)) = path.cut_last('/') else return is_listed("")
@@ -89,6 +89,11 @@ fn Tree.open_top(self) -> io.Folder {
   top = io.Folder.open_to_read(@top)
   if @pinned is not none and id_of(top) != @pinned { fail io.error(@top, :changed) }
   top
+}
+
+// It's true if there's no telling.
+pub fn Tree.may_be_folder(self, path: Str) -> Bool {
+  (@open_top().stat(path)?.kind is some(:folder)) catch _ { true }
 }
 
 internal fn Tree.open(self, name: Str) -> io.File {

@@ -41,6 +41,8 @@ pub fn Calibration.pin_tree(edit self) { @ledger.pin_tree() }
 
 pub fn Calibration.has_tree_moved(self) -> Bool { @ledger.tree.has_moved() }
 
+pub fn Calibration.may_be_folder(self, path: Str) -> Bool { @ledger.tree.may_be_folder(path) }
+
 // Brings the fits up to date with everything at or below `paths`.
 pub fn Calibration.refresh(edit self, paths: [Text]) {
   last_day = @ledger.last_day()

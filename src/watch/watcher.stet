@@ -1,24 +1,20 @@
-// The loop that waits for changes. An event only says where to look again.
+// The loop that waits for changes.
 pub module
 
-import file_watch { TreeWatch }
+import file_watch
 import logging
-import system
 import tasks
-import unix { Change }
 import /src/logs/listing
 import ./calibration { Calibration }
-
-// A burst of events, such as a rotation's, is gathered for this long and handled as one.
-const settle_time = 50ms
-
-const retry_interval = 5s
+import ./events { Events, News, retry_interval }
 
 type Watcher {
   top: Path,
   calibration: Calibration,
   rescan_interval: Duration,
-  watch: TreeWatch? = none,
+  events: Events = Events.unwatched(),
+  // The paths at or below which a folder may have no watch, since they couldn't be read.
+  unwatched: Set<Text> = Set(),
   next_rescan: MonotonicTime,
   next_retry: MonotonicTime,
   // What was still unreadable after the last retry.
@@ -27,9 +23,6 @@ type Watcher {
   // A failed save is logged once between retries, since the line itself may cause an event.
   has_logged_failed_save: Bool = false,
 }
-
-// What a burst of events calls for.
-type News { paths: Set<Text> = Set(), rescan_reason: LogLine? = none }
 
 // Keeps the curve current until the task is canceled. It fails only if the first curve can't be
 // written, which is likelier to be a mistake than a passing fault.
@@ -52,55 +45,24 @@ pub fn run(top: Path, take calibration: Calibration, rescan_interval: Duration) 
       }
     }
 
-    news = watcher.wait()
+    watcher.unwatched.extend(watcher.calibration.unreadable_paths())
+    news = watcher.events.wait(watcher.time_left())
     if tasks.is_canceled() { return }
     watcher.handle(news)
   }
 }
 
-// Returns after a burst of events, or when a rescan or a retry is due.
-fn Watcher.wait(edit self) -> News {
-  time_left = max(min(@next_rescan, @next_retry) - Clock.monotonic(), 0s)
-  var news = News {}
-  edit watch = @watch else {
-    _ = tasks.sleep(time_left)
-    return news
-  }
-
-  {
-    first = tasks.limit_waits(time_left, () => watch.next()) else return news
-    news.add(first)
-    tasks.limit_waits(settle_time, () => {
-      while news.rescan_reason is none and watch.next() is some(more) { news.add(more) }
-    })
-  } catch e {
-    logging.error("the watch failed", [("reason", "{e}")])
-    _ = tasks.sleep(retry_interval)  // A new watch may fail in the same way.
-    news.rescan_reason = "watch_failed"
-  }
-
-  news
-}
-
-fn News.add(edit self, changes: [Change]) {
-  for change in changes {
-    match change.kind {
-      :events_lost => @rescan_reason = "events_lost"
-      :watch_ended => @rescan_reason = "tree_removed"
-      :created | :removed | :written | :closed_after_write | :metadata_changed | :moved_away
-          | :moved_here | :unreadable => {
-        path = system.decode_file_name(change.name)
-        if not listing.is_ignored(path) { @paths.add(path) }
-      }
-    }
-  }
+// Until a rescan or a retry is due.
+fn Watcher.time_left(self) -> Duration {
+  max(min(@next_rescan, @next_retry) - Clock.monotonic(), 0s)
 }
 
 fn Watcher.handle(edit self, news: News) {
+  @unwatched.add_all(news.unwatched)
   if news.rescan_reason is some(reason) {
     @rescan(reason)
   } else if Clock.monotonic() >= @next_rescan {
-    @rescan(if @watch is none { "unwatched" } else { "schedule" })
+    @rescan(if @events.is_watching() { "schedule" } else { "unwatched" })
   } else if @calibration.has_tree_moved() {
     @rescan("tree_replaced")
   } else if not news.paths.is_empty() {
@@ -108,6 +70,17 @@ fn Watcher.handle(edit self, news: News) {
   }
 
   if Clock.monotonic() >= @next_retry { @retry() }
+  if @has_access_returned() { @rescan("access_returned") }
+}
+
+// Whether a folder that may have no watch can now be read. The watch doesn't go back for those that
+// it missed when a folder above them opens, or when access returns with no event.
+fn Watcher.has_access_returned(edit self) -> Bool {
+  unreadable = Set.of(@calibration.unreadable_paths())
+  readable =
+    @unwatched.filter(path => not listing.is_within_any(path, above => unreadable.has(above)))
+  for path in readable { @unwatched.swap_remove(path) }
+  readable.any(path => @calibration.may_be_folder(path))
 }
 
 // The watch is started again, since the old one stays on a folder that the path may have left. It
@@ -118,16 +91,22 @@ fn Watcher.rescan(edit self, reason: LogLine) {
   claim Calibration.scan called
 
   @calibration.pin_tree()
-  @watch = none
+  @events = Events.unwatched()
+  @unwatched.clear()
   {
-    @watch = file_watch.watch_tree(@top, [])
+    @events = Events.watching(@top)
   } catch e {
     logging.error("can't watch the tree", [("reason", "{e}")])
   }
 
-  if @calibration.has_tree_moved() { @watch = none }  // It may be on either folder.
+  if @calibration.has_tree_moved() { @events = Events.unwatched() }  // It may be on either folder.
   @calibration.scan(reason)
-  interval = if @watch is none { min(retry_interval, @rescan_interval) } else { @rescan_interval }
+  interval = if @events.is_watching() {
+    @rescan_interval
+  } else {
+    min(retry_interval, @rescan_interval)
+  }
+
   @next_rescan = Clock.monotonic() + interval
 }
 

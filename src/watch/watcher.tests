@@ -409,6 +409,16 @@ test "a log that's unreadable for a moment doesn't show in the curve" {
   })
 }
 
+test "a log that can be read again, or a folder's new mode, needs no rescan" {
+  while_watching(() => {
+    file_details.chmod("logs/us/b.csv", 0)
+    expect curve_after(6s) == split
+    file_details.chmod("logs/us/b.csv", 0o644)
+    file_details.chmod("logs/eu", 0o750)
+    expect curve_after(6s) == merged and Log.lines.count(line => line.contains("scanned")) == 1
+  })
+}
+
 test "a log that was once left out gets a second try the next time too" {
   while_watching(() => {
     file_details.chmod("logs/us/b.csv", 0)
