@@ -580,3 +580,125 @@ test "wherever a scan has got to when names change, it counts each file once" wi
     expect read_file("curve") == "{header}1,2,0.000000000,2,2\n9,9,1.000000000,1,1\n"
   })
 }
+
+// A log with one point in its first 64 KiB and one after, so that it takes two reads.
+fn long_log() -> Text {
+  padding = "#".pad_end(40_000)
+  "1,0,1\n{padding}\n{padding}\n2,0,1\n"
+}
+
+// Each moves the long log's points or rewrites them. `to` is free, or is a log with no point.
+type Disturbance =
+  | rename(to: Text)
+  | copy_and_empty(to: Text)
+  | copy_and_refill(to: Text)
+  | rename_folder(to: Text)
+  | export_again
+
+fn disturb(top: io.Folder, disturbance: Disturbance) {
+  name = "eu/a.csv"
+  bytes = top.read(name)
+  match disturbance {
+    :rename(to) => {
+      top.rename(name, to)
+      top.save(name, "")
+    }
+    :copy_and_empty(to) | :copy_and_refill(to) => {
+      top.open_to_write(to).add(bytes)
+      log = top.open_to_write(name)
+      log.resize(0)
+      if disturbance is :copy_and_refill(_) { log.add("{"#".pad_end(50_000)}\n".repeat(2)) }
+    }
+    :rename_folder(to) => top.rename("eu", to)
+    :export_again => top.open_to_write(name).write_at(0, bytes.replace(",0,", ",1,"))
+  }
+}
+
+// A point may go to a place that's read before its own, or after.
+fn each_disturbance() -> Disturbance {
+  match each(0..5) {
+    0 => :rename(each("a.csv", "z.csv"))
+    1 => :copy_and_empty(each("a.csv", "new.csv", "z.csv"))
+    2 => :copy_and_refill(each("a.csv", "new.csv", "z.csv"))
+    3 => :rename_folder(each("br", "za"))
+    else => :export_again
+  }
+}
+
+fn with_long_log(scene: fn()) {
+  files: [(Str, [u8]); 2] = [("logs/a.csv", ""), ("logs/z.csv", "")]
+  scenarios.run(main, autostart: false, files: files, scene)
+}
+
+// Once the log has aged, only its times can show that it has changed.
+fn bring_long_log() {
+  in_tree(top => {
+    top.make_folders("eu")
+    top.save("eu/a.csv", long_log())
+  })
+
+  wait(40ms)
+}
+
+// The curves of what the tree held before and after.
+fn true_curves(disturbance: Disturbance) -> List<Text?> {
+  rate = if disturbance is :export_again { 1 } else { 0 }
+  ["{header}1,2,0.000000000,2,2\n", "{header}1,2,{rate}.000000000,2,2\n"]
+}
+
+test "wherever --once has got to when points move or are rewritten, its curve is a true one"
+    with scenarios {
+  disturbance = each_disturbance()
+  operation = each(1..=file_operations)
+  with_long_log(() => {
+    bring_long_log()
+    (run, disturbed) = sim.pause_at_file_operation(
+      operation,
+      1m,
+      () => run_command("--once logs curve"),
+      _ => in_tree(top => disturb(top, disturbance)),
+    )
+
+    if operation == file_operations { expect disturbed is none }
+    expect run.exit_code == 0 and true_curves(disturbance).has(read_file("curve"))
+  })
+}
+
+// Returns each curve that a dashboard sees in the next while.
+fn curves_seen() -> List<Text?> {
+  var seen = List<Text?>()
+  for _ in 0..30 {
+    seen.push_unique(read_file("curve"))
+    wait(10ms)
+  }
+
+  seen
+}
+
+test "so is every curve that a live program saves, at its start or later" with scenarios {
+  is_starting = each(true, false)
+  disturbance = each_disturbance()
+  operation = each(1..=file_operations)
+  with_long_log(() => {
+    if is_starting { bring_long_log() }
+    _program = start_command("logs curve")
+    if not is_starting {
+      wait(1s)
+      bring_long_log()
+    }
+
+    earlier = read_file("curve")
+    (seen, disturbed) = sim.pause_at_file_operation(
+      operation,
+      1m,
+      () => curves_seen(),
+      _ => in_tree(top => disturb(top, disturbance)),
+    )
+
+    if operation == file_operations { expect disturbed is none }
+    curves = true_curves(disturbance)
+    expect seen.all(curve => curve == earlier or curves.has(curve))
+    wait(1s)
+    expect read_file("curve") == curves[if disturbed is none { 0 } else { 1 }]
+  })
+}
