@@ -10,6 +10,7 @@ import ./fit/scopes { Days }
 import ./logs/listing { Tree }
 import ./logs/plan { Plan }
 import ./watch/calibration { Calibration }
+import ./watch/events { Events }
 import ./watch/watcher
 
 // Saving the curve is the only way in which any file is changed.
@@ -40,9 +41,10 @@ type Interval = Duration where it > 0s
 
 const default_suffixes: List<Text> = [".csv", ".log"]
 
-fn run_once(take calibration: Calibration) -> u8 {
+fn run_once(top: Path, take calibration: Calibration) -> u8 {
+  var events = Events.if_needed(top)
   calibration.pin_tree()
-  calibration.scan("start")
+  calibration.scan("start", edit events)
   for name in calibration.unfinished_logs() {
     logging.warn("the last line has no newline, so it doesn't count", [("file", "{name}")])
   }
@@ -72,7 +74,7 @@ fn run(options: Options) -> u8 {
   }
 
   calibration = Calibration.new(tree, output, plan)
-  if options.once { return run_once(calibration) }
+  if options.once { return run_once(top, calibration) }
 
   // A signal needs no handler, since the curve is replaced in one step and nothing else is saved.
   watcher.run(top, calibration, options.rescan_every)

@@ -522,7 +522,7 @@ fn with_linked_log(scene: fn()) {
 }
 
 // This is more than a scan of that tree takes.
-const file_operations = 100
+const file_operations = 250
 
 // None of these changes a point, and there's a name for each point at all times.
 type Renaming = remove(name: Text) | relink(name: Text) | reuse_inode

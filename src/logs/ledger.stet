@@ -15,8 +15,9 @@ import ./listing { FileId, Found, Tree, is_among }
 import ./contribution { Contribution }
 import ./names { Names }
 import ./plan { Plan }
+import ./stamps { Stamp, Stamps }
 
-part placing
+part placing, reviewing
 
 const chunk_bytes = 1 << 16
 
@@ -37,6 +38,7 @@ pub type Ledger {
   // The files whose names or points may have changed since `place_logs`.
   unplaced: Set<FileId> = Set(),
   newest: Newest? = none,
+  pass: Pass = Pass {},
 }
   // A log's points go with its last name.
   claim every id, _ in @logs { @names.has_file(id) }
@@ -219,6 +221,7 @@ pub fn Ledger.reconcile(edit self, paths: [Text], edit feeds: Feeds) {
   }
 
   @record_failures(looked_at, found.failures)
+  @pass.stamps = take found.stamps
 }
 
 // Returns the files that have a name at or below `paths`, or had one. A file that has lost a name
@@ -325,6 +328,7 @@ fn Ledger.remove_name(edit self, name: Str, id: FileId) -> Contribution? {
   proved require @names.file_of(name) == id
 
   @note_change(id)
+  @pass.lost.add(name)
   @names.remove(name)
   if @names.has_file(id) { none } else { @logs.swap_remove(id) }
 }
@@ -430,10 +434,12 @@ fn Ledger.follow(edit self, id: FileId, name: Str, file: io.File, edit feeds: Fe
   }
 
   if @logs.get(id) is some(known) and rewrite_of(file, known.contents) is some(reason) {
+    @pass.lost.add(name)
     @withdraw(id, name, reason, edit feeds)
   }
 
   var log = @logs.swap_remove(id) else Contribution.new(@plan.score_places)
+  if log.contents.points.is_empty() { @pass.has_new_log = true }
   read_rest(file, name, edit log, edit feeds) catch e {
     @remember(id, log)  // The fits have been given what was read before the failure.
     fail e
@@ -469,8 +475,8 @@ fn rewrite_of(file: io.File, known: Contents) -> Withdrawal? {
   if checksum_of_start(file, known.size) == known.checksum() { none } else { :replaced }
 }
 
-// This and `read_rest` stop early if the file is truncated meanwhile. That change has an event of
-// its own, and a log's checksum then covers just the bytes that were really read.
+// This and `read_rest` stop early if the file is truncated meanwhile. A review finds that,
+// and a log's checksum then covers just the bytes that were really read.
 fn checksum_of_start(file: io.File, size: Size) -> u64 {
   claim every bytes: List<u8> {
     if succeeds and io.holds(file.name, bytes) and size <= bytes.size {

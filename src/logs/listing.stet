@@ -5,6 +5,7 @@ import file_details
 import io
 import system { FsError }
 import ./links { LinkWarning }
+import ./stamps { Stamp, Stamps }
 
 // A log is a regular file whose name ends with one of `suffixes`. Symbolic links aren't followed.
 pub data Tree { top: Path, suffixes: List<Text>, pinned: FileId? = none }
@@ -18,6 +19,7 @@ internal data Found {
   logs: Map<Text, FileId> = Map(),
   links: Map<Text, LinkWarning> = Map(),
   failures: Map<Text, FsError> = Map(),
+  stamps: Stamps = Stamps {},
 }
 
 // Hidden files and folders are left out, since that's where tools keep their unfinished copies. So
@@ -110,7 +112,7 @@ internal fn Tree.open(self, name: Str) -> io.File {
 internal fn Tree.find_logs(self, paths: [Text]) -> Found {
   claim every name, _ in result.logs { is_among(name, paths) }
 
-  var found = Found {}
+  var found = Found { stamps: Stamps { time: Clock.now() } }
   top = @open_top() catch e {
     found.failures[""] = e.reason
     return found
@@ -148,11 +150,22 @@ fn Tree.find_below(self, top: io.Folder, path: Str, edit found: Found) {
 
 fn Tree.examine(self, top: io.Folder, name: Str, stat: io.Stat, edit found: Found) {
   if is_ignored(name) { return }
-  has_log_name = @suffixes.any(suffix => name.ends_with(suffix))
-  if stat.kind is :file and has_log_name { found.logs[name] = FileId.of(stat) }
+  if stat.kind is :folder { found.stamps.folders[name] = stat }
+  if stat.kind is :file and @has_log_name(name) {
+    found.logs[name] = FileId.of(stat)
+
+    // If it has gone or can't be reached, it's for opening it to say so.
+    details = file_details.metadata_in(top, name) catch _ { none }
+    found.stamps.logs[name] = Stamp { stat, changed: details?.changed else stat.modified }
+  }
+
   if stat.kind is :link and links.warning_for(@top, top, name) is some(warning) {
     found.links[name] = warning
   }
+}
+
+pub fn Tree.has_log_name(self, name: Str) -> Bool {
+  @suffixes.any(suffix => name.ends_with(suffix))
 }
 
 fn joined(folder: Str, below: Str) -> Text {

@@ -18,7 +18,9 @@ with Fs, Disk, FileInfo, FileControl = disk_with([
 ])
 
 fn find(paths: [Text]) -> Found {
-  Tree { top: "logs", suffixes: [".csv", ".log"] }.find_logs(paths)
+  found = Tree { top: "logs", suffixes: [".csv", ".log"] }.find_logs(paths)
+  expect found.stamps.logs.keys() == found.logs.keys()
+  Found { ..found, stamps: Stamps {} }
 }
 
 fn Found.names(self) -> Set<Text> { Set.of(@logs.keys()) }

@@ -12,6 +12,8 @@ import /src/logs/ledger { Ledger }
 import /src/logs/listing { Tree }
 import /src/logs/plan { Plan }
 import ./curve
+import ./events { Events }
+import ./steady
 
 pub type Calibration {
   ledger: Ledger,
@@ -44,18 +46,18 @@ pub fn Calibration.has_tree_moved(self) -> Bool { @ledger.tree.has_moved() }
 pub fn Calibration.may_be_folder(self, path: Str) -> Bool { @ledger.tree.may_be_folder(path) }
 
 // Brings the fits up to date with everything at or below `paths`.
-pub fn Calibration.refresh(edit self, paths: [Text]) {
+pub fn Calibration.refresh(edit self, paths: [Text], edit events: Events) {
   last_day = @ledger.last_day()
   var feeds = Feeds.new(replace(edit @fits, Map()))
-  @ledger.reconcile(paths, edit feeds)
+  steady.read(edit @ledger, paths, edit events, edit feeds)
   @ledger.place_logs(edit feeds)
   if feeds.has_changes() or @ledger.last_day() != last_day { @is_published = false }
   @fits = feeds.finish()
 }
 
 // Refreshes the whole tree. The curve is then saved again, in case someone has changed its file.
-pub fn Calibration.scan(edit self, reason: LogLine) {
-  @refresh([""])
+pub fn Calibration.scan(edit self, reason: LogLine, edit events: Events) {
+  @refresh([""], edit events)
   @is_published = false
   summary = @ledger.summary()
   var fields: List<(LogLine, LogLine)> = [

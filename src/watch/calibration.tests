@@ -2,11 +2,14 @@
 // writer's own account of the tree. It shares no code with what places or fits the points.
 import file_details
 import system { Disks, FakeDisk, FakeLog }
+import unix { FakeWatch }
 import /src/fit/model { Halves, Sample, SmallScore }
 import /src/fit/places { Places }
 import /src/fit/points { Score, value_of }
 
-with Fs, Disk, Disks, FileInfo, FileControl = FakeDisk.new(), Log = FakeLog.new()
+with Fs, Disk, Disks, FileInfo, FileControl = FakeDisk.new(),
+  Watch = FakeWatch.new(),
+  Log = FakeLog.new()
 
 table Region | folder: Text {
   top        | ""
@@ -159,7 +162,8 @@ fn Writer.all_rows(self, plan: Plan) -> List<Text> {
 }
 
 fn saved_rows(edit calibration: Calibration, paths: [Text]) -> List<Text> {
-  calibration.refresh(paths)
+  var no_events = Events.unwatched()
+  calibration.refresh(paths, edit no_events)
   calibration.publish()
   io.read_text(calibration.output).lines()[1..].map(line => copy line)
 }

@@ -66,7 +66,7 @@ fn Watcher.handle(edit self, news: News) {
   } else if @calibration.has_tree_moved() {
     @rescan("tree_replaced")
   } else if not news.paths.is_empty() {
-    @calibration.refresh(news.paths.keys())
+    @calibration.refresh(news.paths.keys(), edit @events)
   }
 
   if Clock.monotonic() >= @next_retry { @retry() }
@@ -87,7 +87,7 @@ fn Watcher.has_access_returned(edit self) -> Bool {
 // begins before the scan, so that no change can fall between the two. Without one, the tree is
 // polled.
 fn Watcher.rescan(edit self, reason: LogLine) {
-  claim before Calibration.scan(_, _) { file_watch.watch_tree called }
+  claim before Calibration.scan(_, _, _) { file_watch.watch_tree called }
   claim Calibration.scan called
 
   @calibration.pin_tree()
@@ -100,7 +100,7 @@ fn Watcher.rescan(edit self, reason: LogLine) {
   }
 
   if @calibration.has_tree_moved() { @events = Events.unwatched() }  // It may be on either folder.
-  @calibration.scan(reason)
+  @calibration.scan(reason, edit @events)
   interval = if @events.is_watching() {
     @rescan_interval
   } else {
@@ -112,7 +112,7 @@ fn Watcher.rescan(edit self, reason: LogLine) {
 
 fn Watcher.retry(edit self) {
   paths = @calibration.unreadable_paths()
-  if not paths.is_empty() { @calibration.refresh(paths) }
+  if not paths.is_empty() { @calibration.refresh(paths, edit @events) }
   @failed_twice = Set.of(@calibration.unreadable_paths())
   @has_logged_failed_save = false
   @next_retry = Clock.monotonic() + retry_interval

@@ -50,7 +50,8 @@ fn curve_after(time: Duration) -> Text {
 
 fn curve_from_scratch(plan: Plan = Plan {}) -> Text {
   var calibration = new_calibration("expected", plan)
-  calibration.scan("test")
+  var no_events = Events.unwatched()
+  calibration.scan("test", edit no_events)
   calibration.publish()
   rows("expected")
 }
@@ -141,6 +142,43 @@ test "a writer that never pauses doesn't hold up a scheduled rescan" {
     expect curve_after(10m - 2s) == merged
     write_without_pause(200, _ => {})
     expect rows("curve").starts_with(split)
+  })
+}
+
+// Runs `change` just after the program's next read of a log.
+fn during_next_read(change: fn() fails io.Error) {
+  reads_before = Disk.read_at_yielding.calls.size
+  while Disk.read_at_yielding.calls.size == reads_before { _ = tasks.sleep(1ms) }
+  change()
+}
+
+// It takes many reads, and has one point.
+fn long_log() -> Text { "4,1,1\n{"{"#".pad_end(60_000)}\n".repeat(20)}" }
+
+test "points aren't doubled if their log is emptied while its copy is being read" {
+  io.save("logs/eu/c.csv", long_log())
+  expected = "{merged} 4,4,1.000000000,1,1"
+  while_watching(() => {
+    io.copy_file("logs/eu/c.csv", "logs/us/c.csv")
+    during_next_read(() => io.open_to_write("logs/eu/c.csv").resize(0))
+    for _ in 0..100 { expect curve_after(10ms) == expected }
+  })
+}
+
+test "appends and new logs that never let up don't hold up the curve" {
+  io.save("logs/eu/c.csv", long_log())
+  while_watching(() => {
+    log = io.open_to_write("logs/eu/c.csv")
+    for written in 1..=300 {
+      log.add("4,1,1\n")
+      io.make_folders("logs/us/{written}")
+      io.save("logs/us/{written}/new.csv", "4,1,1\n")
+
+      // A hundred rounds take about a second.
+      expect points_in_curve() >= 2 * (written - 100)
+    }
+
+    expect curve_after(2s) == "{merged} 4,4,1.000000000,601,601" and Log.lines.size == 1
   })
 }
 
