@@ -41,6 +41,10 @@ type Interval = Duration where it > 0s
 
 const default_suffixes: List<Text> = [".csv", ".log"]
 
+// How long logs may keep changing. A live program has the other logs to get back to.
+const patience_once = 20s
+const patience_live = 5s
+
 fn run_once(top: Path, take calibration: Calibration) -> u8 {
   var events = Events.if_needed(top)
   calibration.pin_tree()
@@ -51,6 +55,10 @@ fn run_once(top: Path, take calibration: Calibration) -> u8 {
 
   if not calibration.unreadable_paths().is_empty() {
     return io.report(1, "calibrate: the curve wasn't written, since some logs can't be read")
+  }
+
+  if not calibration.restless_paths().is_empty() {
+    return io.report(1, "calibrate: the curve wasn't written, since the logs kept changing")
   }
 
   calibration.publish()
@@ -73,7 +81,8 @@ fn run(options: Options) -> u8 {
     score_places: options.score_places,
   }
 
-  calibration = Calibration.new(tree, output, plan)
+  patience = if options.once { patience_once } else { patience_live }
+  calibration = Calibration.new(tree, output, plan, patience)
   if options.once { return run_once(top, calibration) }
 
   // A signal needs no handler, since the curve is replaced in one step and nothing else is saved.

@@ -702,3 +702,40 @@ test "so is every curve that a live program saves, at its start or later" with s
     expect read_file("curve") == curves[if disturbed is none { 0 } else { 1 }]
   })
 }
+
+type Churn = export_again | rename_log | rename_folder | append | add_log
+
+fn churn_once(top: io.Folder, churn: Churn, count: Int) {
+  match churn {
+    :export_again => top.open_to_write("eu/a.csv").write_at(0, "1,0,1\n#{count}\n#")
+    :rename_log => top.rename(top.list_names("eu").map(name => "eu/{name}")[0], "eu/{count}.csv")
+    :rename_folder => top.rename(if count == 0 { "eu" } else { "eu{count - 1}" }, "eu{count}")
+    :append => top.open_to_write("eu/a.csv").add("3,0,1\n")
+    :add_log => top.save("eu/{count}.csv", "3,0,1\n")
+  }
+}
+
+test "--once gives up if logs never stop moving or being rewritten, but not if they only grow"
+    with scenarios {
+  churn = each(Churn.all)
+  with_long_log(() => {
+    bring_long_log()
+    write_file("curve", "earlier")
+    program = start_command("--once logs curve")
+    var count = 0
+    while not program.stderr().contains("scanned") {
+      expect count < if churn is :append | :add_log { 500 } else { 30_000 }
+      in_tree(top => churn_once(top, churn, count))
+      count += 1
+      wait(1ms)
+    }
+
+    if churn is :append | :add_log {
+      expect program.wait_for_exit(1s) == 0 and program.stderr().lines().size == 1
+      expect read_file("curve") is some(curve) and curve.starts_with("{header}1,3,0.000000000,")
+    } else {
+      expect program.wait_for_exit(1s) == 1 and read_file("curve") == "earlier"
+      expect program.stderr().ends_with("wasn't written, since the logs kept changing\n")
+    }
+  })
+}

@@ -6,6 +6,7 @@ import os
 import shutil
 import signal
 import subprocess
+import threading
 import time
 from pathlib import Path
 
@@ -22,9 +23,9 @@ def row(rate, points=2 * LINES):
     return f"{LINES},{2 * LINES - 1},{rate:.9f},{points},{points}"
 
 
-def saved_rows():
+def saved_rows(name="curve.csv"):
     with contextlib.suppress(FileNotFoundError):
-        return Path("curve.csv").read_text().splitlines()[1:]
+        return Path(name).read_text().splitlines()[1:]
 
 
 def make_logs(top):
@@ -147,4 +148,59 @@ def test_one_change():
             assert rows == [row(rate)], (change.__name__, run.__name__, rows)
 
 
+@contextlib.contextmanager
+def repeating(step):
+    def repeat():
+        while not stop.is_set():
+            step()
+
+    stop = threading.Event()
+    thread = threading.Thread(target=repeat)
+    thread.start()
+    try:
+        yield
+    finally:
+        stop.set()
+        thread.join()
+
+
+def test_changes_that_never_let_up():
+    """A log goes back and forth between two folders, so that a listing often misses it."""
+    def move():
+        os.rename("logs/us/a.log", "logs/br/a.log")
+        os.rename("logs/br/a.log", "logs/us/a.log")
+
+    make_logs("logs")
+    os.mkdir("logs/br")
+    with running(), repeating(move):
+        once = subprocess.run([PROGRAM, "--once", "logs", "once.csv"], capture_output=True, text=True)
+        if os.path.exists("once.csv"):  # It can succeed if the thread that moves the log is held up.
+            assert once.returncode == 0 and saved_rows("once.csv") == [row(0.5)], once
+        else:
+            assert once.returncode == 1 and "the logs kept changing" in once.stderr, once
+
+        Path("logs/new.log").write_text("1e9,1,1\n")
+        last = "1000000000,1000000000,1.000000000,1,1"
+        wait_for("another log", lambda: last in (saved_rows() or []))
+        assert saved_rows() == [row(0.5), last] or "keeps changing" in Path("stderr").read_text()
+
+
+def test_appends_and_new_logs_that_never_let_up():
+    def write():
+        with open("logs/eu/a.log", "a") as file:
+            file.write("1,0,1\n")
+        Path("logs/us/next.tmp").write_text("1,0,1\n")
+        os.rename("logs/us/next.tmp", f"logs/us/{time.monotonic_ns()}.log")
+        time.sleep(0.001)
+
+    make_logs("logs")
+    with repeating(write):
+        once = subprocess.run([PROGRAM, "--once", "logs", "once.csv"], capture_output=True, text=True)
+    assert once.returncode == 0 and "warn" not in once.stderr, once
+    assert saved_rows("once.csv")[-1] == row(0.5)
+    shutil.rmtree("logs")
+
+
 test_one_change()
+test_changes_that_never_let_up()
+test_appends_and_new_logs_that_never_let_up()

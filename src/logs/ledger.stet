@@ -55,7 +55,7 @@ pub data Summary {
   unreadable: Int = 0,
 }
 
-type Withdrawal = removed | truncated | replaced | unreadable
+type Withdrawal = removed | truncated | replaced | unreadable | changing
 
 // A log whose last name now leads to the file `id`.
 type Replaced { name: Text, id: FileId, log: Contribution }

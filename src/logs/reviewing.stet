@@ -54,6 +54,13 @@ pub fn Ledger.review(self, pass: Pass, paths: [Text], heard: [Text]) -> Review {
   Review { stamps: take found.stamps, is_quiet, changed, disturbed }
 }
 
+// Withdraws a log that won't hold still, until it's next read.
+pub fn Ledger.leave_out(edit self, name: Str, edit feeds: Feeds) {
+  claim is_in_step(old self, self, old feeds, feeds)
+
+  if @names.file_of(name) is some(id) { @withdraw(id, name, :changing, edit feeds) }
+}
+
 fn Ledger.is_unreadable(self, name: Str) -> Bool {
   listing.is_within_any(name, path => @unreadable.has(path))
 }

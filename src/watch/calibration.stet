@@ -13,12 +13,13 @@ import /src/logs/listing { Tree }
 import /src/logs/plan { Plan }
 import ./curve
 import ./events { Events }
-import ./steady
+import ./steady { Patience }
 
 pub type Calibration {
   ledger: Ledger,
   fits: Fits = Map(),
   output: Path,
+  patience: Patience,
   is_published: Bool = false,
   last_saved: ProofOnly<(Fits, Date?)> = proof_only((Map(), none)),
 }
@@ -31,11 +32,20 @@ pub type Calibration {
   // A save is skipped only if the fits and the last day are the same as at the last one.
   claim if @is_published { identical(@last_saved, (@fits, @ledger.last_day())) }
 
-pub fn Calibration.new(take tree: Tree, output: Path, take plan: Plan = Plan {}) -> Calibration {
-  Calibration { ledger: Ledger.new(tree, plan), output }
+pub fn Calibration.new(
+  take tree: Tree,
+  output: Path,
+  take plan: Plan,
+  patience: Duration,
+) -> Calibration {
+  Calibration { ledger: Ledger.new(tree, plan), output, patience: Patience { time: patience } }
 }
 
 pub fn Calibration.unreadable_paths(self) -> List<Text> { @ledger.unreadable_paths() }
+
+// Returns the logs and folders that kept changing while they were read, until `retry` finds them
+// still.
+pub fn Calibration.restless_paths(self) -> List<Text> { @patience.restless.keys() }
 
 pub fn Calibration.unfinished_logs(self) -> List<Text> { @ledger.unfinished_logs() }
 
@@ -47,12 +57,35 @@ pub fn Calibration.may_be_folder(self, path: Str) -> Bool { @ledger.tree.may_be_
 
 // Brings the fits up to date with everything at or below `paths`.
 pub fn Calibration.refresh(edit self, paths: [Text], edit events: Events) {
+  for path in @read(paths, edit events) {
+    if @patience.restless.add(path) { warn_of_restless(path) }
+  }
+}
+
+// Reads again whatever couldn't be read, or wouldn't hold still.
+pub fn Calibration.retry(edit self, edit events: Events) {
+  paths = @unreadable_paths() + @restless_paths()
+  if paths.is_empty() { return }
+  given_up = @read(paths, edit events)
+  for path in given_up.difference(@patience.restless) { warn_of_restless(path) }
+  @patience.restless = given_up
+}
+
+fn warn_of_restless(path: Str) {
+  logging.warn("it keeps changing as it's read, so the curve may lack its points", [
+    ("path", "{path}"),
+  ])
+}
+
+// Returns the paths that it gave up on.
+fn Calibration.read(edit self, paths: [Text], edit events: Events) -> Set<Text> {
   last_day = @ledger.last_day()
   var feeds = Feeds.new(replace(edit @fits, Map()))
-  steady.read(edit @ledger, paths, edit events, edit feeds)
+  given_up = steady.read(edit @ledger, paths, @patience, edit events, edit feeds)
   @ledger.place_logs(edit feeds)
   if feeds.has_changes() or @ledger.last_day() != last_day { @is_published = false }
   @fits = feeds.finish()
+  given_up
 }
 
 // Refreshes the whole tree. The curve is then saved again, in case someone has changed its file.

@@ -186,8 +186,8 @@ test "after any changes, each curve is the textbook fit of the files that belong
   plan = Plan { ..every_kind_of_plan()[each(0..3)], score_places }
   tree = Tree { top: "logs", suffixes: [".csv"] }
   var writer = Writer { score_places }
-  var calibration = Calibration.new(tree, "curve", plan)
-  var plain = Calibration.new(tree, "plain", Plan { score_places })
+  var calibration = Calibration.new(tree, "curve", plan, 5s)
+  var plain = Calibration.new(tree, "plain", Plan { score_places }, 5s)
   for (first, second) in bursts {
     var paths = writer.apply(first)
     if second is some(change) { paths.append(writer.apply(change)) }
@@ -220,8 +220,12 @@ test "in a curve as it's written, every point's score falls in exactly one row" 
   var log = ""
   for at, line in lines { log.add("{scores[at]},{F64(line.1) / 2.0},1\n") }
   io.Folder.open_or_create("logs").save("a.csv", log)
-  var calibration =
-    Calibration.new(Tree { top: "logs", suffixes: [".csv"] }, "curve", Plan { score_places: count })
+  var calibration = Calibration.new(
+    Tree { top: "logs", suffixes: [".csv"] },
+    "curve",
+    Plan { score_places: count },
+    5s,
+  )
   rows = saved_rows(edit calibration, [""])
 
   var counts = List.filled(rows.size, 0)

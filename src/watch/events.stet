@@ -71,7 +71,7 @@ internal fn Events.is_watching(self) -> Bool { @watch is not none }
 internal fn Events.wait(edit self, time_left: Duration) -> News {
   if @news.calls_for_work() or @gather(time_left) > 0 {
     tasks.limit_waits(settle_time, () => {
-      while @gather(forever) > 0 {}
+      while @news.rescan_reason is none and @gather(forever) > 0 {}
     })
   } else if @watch is none {
     _ = tasks.sleep(time_left)
@@ -107,9 +107,9 @@ internal fn Events.take_departures(edit self, is_log: fn(Str) -> Bool) -> Set<Te
   }))
 }
 
-// Returns how many events came in time. None is waited for once a rescan is called for.
+// Returns how many events came in time.
 fn Events.gather(edit self, time_limit: Duration) -> Size {
-  if @news.rescan_reason is not none { return 0 }
+  if @has_failed { return 0 }
   edit watch = @watch else return 0
   changes = tasks.limit_waits(time_limit, () => watch.next()) catch e {
     logging.error("the watch failed", [("reason", "{e}")])
@@ -120,6 +120,7 @@ fn Events.gather(edit self, time_limit: Duration) -> Size {
 
   some(burst) = changes else return 0
   for change in burst { @news.add(change) }
+  if burst.any(change => change.kind is :watch_ended) { @watch = none }
   burst.size
 }
 

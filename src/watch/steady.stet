@@ -12,13 +12,29 @@ import ./events { Events }
 const pause_step = 25ms
 const max_pause = 100ms
 
-internal fn read(edit ledger: Ledger, paths: [Text], edit events: Events, edit feeds: Feeds) {
+// However slow the passes are, one change spoils fewer than this many.
+const min_spoiled_passes = 5
+
+// How long logs may keep changing before they're given up on. Those in `restless` already have
+// been, and aren't waited for again.
+internal data Patience { time: Duration, restless: Set<Text> = Set() }
+
+// Returns the paths that it gave up on. Any of their logs that was still changing is left out.
+internal fn read(
+  edit ledger: Ledger,
+  paths: [Text],
+  patience: Patience,
+  edit events: Events,
+  edit feeds: Feeds,
+) -> Set<Text> {
   claim is_in_step(old ledger, ledger, old feeds, feeds)
   claim after Ledger.reconcile(_, _, _) returned _ { Ledger.review called }
 
   ledger.reconcile(paths, edit feeds)
   var pass = ledger.take_pass()
-  var looked_at = Set.of(paths), has_baseline = pass.had_baseline(), pause = 0s
+  var looked_at = Set.of(paths), has_baseline = pass.had_baseline(), given_up = Set<Text>()
+  var spoiled_passes = 0, deadline = Clock.monotonic() + patience.time
+  if patience.restless.has_any(looked_at) { _ = tasks.sleep(max_pause) }
   loop {
     invariant is_in_step(old ledger, ledger, old feeds, feeds)
 
@@ -27,18 +43,32 @@ internal fn read(edit ledger: Ledger, paths: [Text], edit events: Events, edit f
     review = ledger.review(pass, looked_at.keys(), heard)
     var disturbed = events.take_departures(name => ledger.tree.has_log_name(name))
     disturbed.add_all(review.disturbed)
-    if disturbed.is_empty() and (review.is_quiet or has_baseline) { return }
+    if not disturbed.is_empty() { spoiled_passes += 1 }
+
+    is_too_late = spoiled_passes >= min_spoiled_passes and Clock.monotonic() >= deadline
+    for name in disturbed.keys() {
+      invariant is_in_step(old ledger, ledger, old feeds, feeds)
+
+      if not is_too_late and not patience.restless.has(name) { continue }
+      if review.changed.has(name) { ledger.leave_out(name, edit feeds) }
+      disturbed.swap_remove(name)
+      given_up.add(name)
+    }
+
+    if disturbed.is_empty() and (review.is_quiet or has_baseline) { return given_up }
 
     // The next pass goes by this review's listing, which has to have been watched.
     if events.start_on_demand() { continue }
 
     looked_at.extend(heard)
-    ledger.reconcile(review.changed.union(events.take_paths()).keys(), edit feeds)
+    ledger.reconcile(
+      review.changed.union(events.take_paths()).difference(given_up).keys(),
+      edit feeds,
+    )
     pass = ledger.take_pass_after(review)
     has_baseline = true
     if disturbed.has_any(review.changed) {
-      pause = min(pause + pause_step, max_pause)
-      _ = tasks.sleep(pause)
+      _ = tasks.sleep(min(pause_step * spoiled_passes, max_pause))
     }
   }
 }

@@ -111,8 +111,7 @@ fn Watcher.rescan(edit self, reason: LogLine) {
 }
 
 fn Watcher.retry(edit self) {
-  paths = @calibration.unreadable_paths()
-  if not paths.is_empty() { @calibration.refresh(paths, edit @events) }
+  @calibration.retry(edit @events)
   @failed_twice = Set.of(@calibration.unreadable_paths())
   @has_logged_failed_save = false
   @next_retry = Clock.monotonic() + retry_interval

@@ -24,7 +24,7 @@ const merged = "1,3,0.150000000,4,3"
 const split = "1,1,0.200000000,1,1 2,2,0.400000000,1,1"
 
 fn new_calibration(output: Path, plan: Plan) -> Calibration {
-  Calibration.new(Tree { top: "logs", suffixes: [".csv"] }, output, plan)
+  Calibration.new(Tree { top: "logs", suffixes: [".csv"] }, output, plan, 5s)
 }
 
 fn while_watching(scene: concurrent fn() fails io.Error | error.Error) {
@@ -179,6 +179,41 @@ test "appends and new logs that never let up don't hold up the curve" {
     }
 
     expect curve_after(2s) == "{merged} 4,4,1.000000000,601,601" and Log.lines.size == 1
+  })
+}
+
+// Each export has one point that's unlike the last one's.
+fn export_for(time: Duration, after_each: fn(Duration) fails io.Error) {
+  log = io.open_to_write("logs/us/b.csv")
+  start = Clock.monotonic()
+  var count = 0
+  while Clock.monotonic() < start + time {
+    count += 1
+    log.write_at(0, "3,0,{100_000 + count}\n")
+    _ = tasks.sleep(10ms)
+    after_each(Clock.monotonic() - start)
+  }
+}
+
+test "a log that never holds still is warned of and left out, and the others are followed" {
+  while_watching(() => {
+    var appended = 0, last_append = 6s
+    export_for(20s, time => {
+      if time < 5s { expect rows("curve") == merged }
+      if time < last_append + 600ms { return }
+      expect points_in_curve() == 2 + appended
+      io.append_lines("logs/eu/a.csv", "4,1,1\n")
+      (appended, last_append) = (appended + 1, time)
+    })
+
+    expect Log.lines.filter(line => line.starts_with("warn"))
+      == [`warn: it keeps changing as it's read, so the curve may lack its points path="us/b.csv"`]
+    expected = curve_from_scratch()
+    expect curve_after(500ms) == expected
+
+    // Once it has held still, it's waited for again.
+    _ = tasks.sleep(5s)
+    export_for(3s, _ => { expect rows("curve") == expected })
   })
 }
 
