@@ -1,5 +1,6 @@
 import file_details
 import system { FakeDisk, FakeLog }
+import tasks
 import /src/fit/points
 
 with Fs, Disk, FileInfo, FileControl = FakeDisk.new(), Log = FakeLog.new()
@@ -186,6 +187,23 @@ test "a new file that gets an old one's inode isn't taken for a link to it" {
     `info: withdrew file file="eu/a.csv" reason=replaced points=1`,
     `info: withdrew file file="europe.csv" reason=replaced points=1`,
   ]
+}
+
+// The read may have met the other version, in a way that the checksum happens to meet too.
+test "a log that was rewritten and put back since a pass is disturbed, and one that grew isn't" {
+  var follower = following("1,0,1\n")
+  pass = follower.ledger.take_pass()
+  _ = tasks.sleep(1s)
+  log = io.open_to_write("logs/eu/a.csv")
+  is_append = each(true, false)
+  if is_append {
+    log.add("2,0,1\n")
+  } else {
+    for text in ["1,1,1\n", "1,0,1\n"] { log.write_at(0, text) }
+  }
+
+  review = follower.ledger.review(pass, [""], [])
+  expect review.changed.has("eu/a.csv") and review.disturbed.has("eu/a.csv") != is_append
 }
 
 test "whichever call to the disk fails, no stale point stays, and a retry recovers" {

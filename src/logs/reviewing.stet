@@ -41,7 +41,10 @@ pub fn Ledger.review(self, pass: Pass, paths: [Text], heard: [Text]) -> Review {
   changed.extend(@names.within(heard).keys().filter(name => not found.logs.has(name)))
   changed.extend(found.failures.keys().filter(path => not @is_unreadable(path)))
 
-  var disturbed = changed.filter(name => not @is_still_there(name))
+  var disturbed = changed.filter(name => {
+    found.stamps.shows_rewrite(name, pass.stamps) or not @is_still_there(name)
+  })
+
   for name, stamp in pass.stamps.logs {
     if not @has_all_of(name, stamp) {
       changed.add(name)

@@ -29,6 +29,15 @@ internal fn Stamps.logs_changed_since(self, before: Stamps) -> Set<Text> {
   changed
 }
 
+// Whether the log has been written to without growing. If it goes back and forth between two
+// versions, a checksum can meet the same mix of them as the read did.
+internal fn Stamps.shows_rewrite(self, name: Str, before: Stamps) -> Bool {
+  @logs.get(name) is some(now)
+    and before.logs.get(name) is some(then)
+    and now.stat.modified != then.stat.modified
+    and now.stat.size <= then.stat.size
+}
+
 // Whether no name can have come to or gone from any folder.
 internal fn Stamps.has_same_folders(self, before: Stamps) -> Bool {
   @folders == before.folders and not @folders.any((_, stat) => before.is_too_recent(stat.modified))
