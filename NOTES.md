@@ -25,6 +25,9 @@ None.
 13. With `--score-places N`, every score in the curve's file has exactly N places.
 14. In each curve as it's written, every point's score falls in exactly one row.
 15. Every folder whose logs are in the curve is followed, or a warning says otherwise.
+16. A saved curve never mixes two versions of a log, and never silently leaves out or doubles points
+    because they were moved while being read. README.md lists the changes that can't be noticed.
+17. Appends and new logs alone never make the program give up, or wait without end.
 
 ## Other rules
 - A log name's region is the first folder of its path below LOGS, and its day is the last real date
@@ -73,6 +76,11 @@ None.
   tree, hidden, without a log's suffix, or gone before it was seen) may wait for a rescan. So may a
   write by a program that still has the file open under a name that's been removed.
 - A file that changes in any way but an append is logged as withdrawn whole, and is then read again.
+- Lines and logs that arrive during `--once` may or may not be in its curve.
+- A log that's withdrawn because it never holds still has `reason=changing`. It's warned of once, and
+  again only if a retry has found it still in between. Removing a log, or changing its modification
+  time without making it longer, counts as not holding still.
+- A log that's rewritten as it's read may get a warning of a malformed line that neither version has.
 - A log or folder that can't be read is retried every 5 seconds. The curve waits for the first
   retry, and after that is written without it. `--once` writes no curve, and exits with 1.
 - When a folder that couldn't be read can be again, the tree is watched afresh and rescanned, with

@@ -33,7 +33,7 @@ Cut the log to its first two lines, and 0.2 gets a block of its own, with a rate
 | `--score-places N` | Rounds the scores to N decimal places, from 0 to 9, before every curve's fit, and writes them with exactly N. |
 | `--suffix SUFFIX` | Says how a log's name ends, in place of `.csv` and `.log`. It can be repeated. |
 | `--rescan-every 10m` | Sets how often the whole tree is checked for changes that had no event, such as another machine's writes over NFS. Lost events cause a rescan at once. |
-| `--once` | Writes the curve and exits. It warns of each log whose last line has no newline. |
+| `--once` | Writes the curve and exits, or writes none and exits with 1 if a log can't be read or keeps changing. It warns of each log whose last line has no newline. |
 
 A line is `score,outcome,weight`, separated by commas or by whitespace, and counts once its newline
 is written. The score is any finite number, the outcome is from 0 to 1, and the weight is from
@@ -53,8 +53,32 @@ to standard error. NOTES.md has the finer rules.
 
 With 10 million different scores in 200 files, it starts in 7 s and holds about 1.2 GB, and an append
 shows in the curve after 55 ms, of which 50 are a wait for more events. To be sure that a change was
-only an append, it checksums that one file again. A very large file is slower for that, and so is a
+only an append, it checksums that one file again, and twice if it's still growing. A very large file is slower for that, and so is a
 curve with very many blocks, which needs more memory too: 2.6 GB for 2 million of them.
+
+## Logs that change while they're read
+After each read, the program looks at those logs again before it saves. If one has been moved, cut or
+rewritten meanwhile, it reads again what has changed. So a rotation or a re-export that lands in the
+middle of a read only delays the curve. The second look costs about 20 microseconds for each log, which
+doubles the start for a tree of tiny ones: 3 s for 80,000, each in its own folder.
+
+**It gives up** once logs have been moved, removed, cut or rewritten during five tries, and it has kept
+trying for 20 seconds with `--once`, or for 5 seconds when live. Appends and new logs never count.
+- `--once` writes no curve, says that the logs kept changing, and exits with 1.
+- A live program warns of each such log, and saves the curves without it. It then follows the other
+  logs without waiting for that one, and takes it back when it holds still, within 5 seconds. Logs
+  that keep moving to new names hold up each save for the 5 seconds.
+
+**It can't notice** these:
+- A writer that's only partway. A half-finished export looks like a short log, and a log that has been
+  copied but not yet emptied looks like two. The curve is then of what the tree really held. To avoid
+  that, write under a hidden name, and rename.
+- A rewrite that leaves a file's size and all its times as they were. That can be so through a memory
+  map, or on a disk whose clock ticks less often than every 20 ms or whose times are cached, as on NFS.
+  Setting the modification time back doesn't hide one.
+- A change that's undone before the second look, if the log also grew or had its time set back.
+- Points that are moved again during a later try, by a move that has no event. Moves have none if
+  another machine makes them, if the tree can't be watched, or if events are lost.
 
 ## Regions and windows
 With `--by-region` or `--days`, all the curves go in the one file, and each row begins with three
@@ -131,8 +155,9 @@ Reading the logs:
   same 64-bit checksum as what it replaced.
 - A file's points are held once, however many names it has, and go when its last name is seen to go.
 - When the program looks at a file or a folder, it reads each log that it finds there, and each that
-  used to be there and still has another name. It drops one only if it can't be read or has no name
-  left.
+  used to be there and still has another name. That read drops one only if it can't be read or has no
+  name left.
+- Each read of the logs is followed by a second look. What that concludes is only tested.
 - A rescan tries to start watching the tree before it reads it.
 
 Which points are in which curve:
@@ -162,6 +187,9 @@ a negative count or weight, is checked on every change, and the program stops if
   couldn't be read, following events, rescanning on
   time, retrying, noticing that LOGS leads to another folder, and keeping up with a writer that never
   pauses.
+- **Changes during a read:** that a saved curve never mixes two versions of a log, or lacks or doubles
+  points that were moved, and when the program gives up. The tests make each kind of change at every
+  file operation of a read, and race the built program.
 - **When the curve is saved:** that it follows each change, that it waits up to 5 seconds for a log
   that can't be read, and that a rescan puts back a curve that someone removed or changed.
 - **That each option takes effect,** including that `--score-places` reaches every row.
@@ -188,6 +216,6 @@ disk call in turn, simulate faults as the loop runs, and overflow the real kerne
 | Folder | What it has |
 |-|-|
 | src/fit | Points, rounding scores, exact totals, pooling, the tree that keeps the fit incremental, and batches of changes to each fit |
-| src/logs | The format of a line, which files are logs, their names, what each has contributed, and to which curves |
-| src/watch | The loop that waits for changes, and the curve's file |
+| src/logs | The format of a line, which files are logs, their names, what each has contributed and to which curves, and whether it held still |
+| src/watch | The loop that waits for changes, reading again until the logs hold still, and the curve's file |
 | slow | A test of a tree of 80,000 logs, which takes a minute: `slow/many_files.py tmp/calibrate` |

@@ -34,6 +34,8 @@ internal fn read(
   var pass = ledger.take_pass()
   var looked_at = Set.of(paths), has_baseline = pass.had_baseline(), given_up = Set<Text>()
   var spoiled_passes = 0, deadline = Clock.monotonic() + patience.time
+
+  // Otherwise a restless log would come and go, as reviews happened to fall between its changes.
   if patience.restless.has_any(looked_at) { _ = tasks.sleep(max_pause) }
   loop {
     invariant is_in_step(old ledger, ledger, old feeds, feeds)
