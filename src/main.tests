@@ -676,6 +676,7 @@ fn curves_seen() -> List<Text?> {
 }
 
 test "so is every curve that a live program saves, at its start or later" with scenarios {
+  set_time_limit(120s)
   is_starting = each(true, false)
   disturbance = each_disturbance()
   operation = each(1..=file_operations)

@@ -15,6 +15,9 @@ import ./curve
 import ./events { Events }
 import ./steady { Patience }
 
+// Logs are read only in the way that checks that they held still.
+claim never uses Ledger.reconcile except [steady.read]
+
 pub type Calibration {
   ledger: Ledger,
   fits: Fits = Map(),
