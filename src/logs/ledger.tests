@@ -206,6 +206,15 @@ test "a log that was rewritten and put back since a pass is disturbed, and one t
   expect review.changed.has("eu/a.csv") and review.disturbed.has("eu/a.csv") != is_append
 }
 
+test "a folder that's closed after a pass is read again as one path" {
+  var follower = following("1,0,1\n")
+  pass = follower.ledger.take_pass()
+  (folder, path): (Path, Text) = each(("logs/eu", "eu"), ("logs", ""))
+  file_details.chmod(folder, 0)
+  paths = follower.ledger.review(pass, [""], []).paths_to_read()
+  expect paths.keys().filter(other => listing.is_within(other, path)) == [path]
+}
+
 test "whichever call to the disk fails, no stale point stays, and a retry recovers" {
   var follower = if each(false, true) {
     following_with_link("1,0,1\n")

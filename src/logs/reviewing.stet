@@ -24,6 +24,14 @@ pub type Review {
 // emptied and refilled before it was first read, or been moved past a listing, and left no sign.
 pub fn Pass.had_baseline(self) -> Bool { not @has_new_log and @stamps.folders.is_empty() }
 
+// Returns what has changed, with a folder that can't be read standing for the logs in it.
+pub fn Review.paths_to_read(self) -> Set<Text> {
+  @changed.filter(name => {
+    (folder, some(_)) = name.cut_last('/') else return name.is_empty() or not @changed.has("")
+    not listing.is_within_any(folder, path => @changed.has(path))
+  })
+}
+
 pub fn Ledger.take_pass(edit self) -> Pass { replace(edit @pass, Pass {}) }
 
 // Ends a pass that read what `review` found changed, and so stands for all that it listed.

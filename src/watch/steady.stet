@@ -64,7 +64,7 @@ internal fn read(
 
     looked_at.extend(heard)
     ledger.reconcile(
-      review.changed.union(events.take_paths()).difference(given_up).keys(),
+      review.paths_to_read().union(events.take_paths()).difference(given_up).keys(),
       edit feeds,
     )
     pass = ledger.take_pass_after(review)
